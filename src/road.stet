@@ -1,0 +1,80 @@
+// The backlog itself: who crosses each day, and who is left on the road.
+
+pub type Count = Int where it >= 0
+
+// One day, as it stands at dusk.
+pub data Day {
+  arrived: Count,
+  crossed: Count,
+  yellow: Count,  // These are on the road, and arrived today.
+  red: Count,     // These are on the road, and have waited overnight.
+}
+
+pub fn Day.waiting(self) -> Count { @yellow + @red }
+
+pub fn Day.is_clear(self) -> Bool { @yellow == 0 and @red == 0 }
+
+// Whether `day` is what should happen when it begins with `overnight` crabs on the road.
+spec fn is_fair(day: Day, overnight: Int, pace: Int) -> Bool {
+  day.crossed == min(pace, overnight + day.arrived)
+    and day.crossed + day.yellow + day.red == overnight + day.arrived
+    // The whole pace goes to yesterday's crabs before any of it goes to today's.
+    and day.red == max(overnight - pace, 0)
+    and (day.red == 0 or day.yellow == day.arrived)
+}
+
+fn pass_day(overnight: Count, arrived: Count, pace: Count) -> Day {
+  claim result.arrived == arrived and is_fair(result, overnight, pace)
+
+  old_crossed = min(overnight, pace)
+  new_crossed = min(arrived, pace - old_crossed)
+  Day {
+    arrived,
+    crossed: old_crossed + new_crossed,
+    yellow: arrived - new_crossed,
+    red: overnight - old_crossed,
+  }
+}
+
+spec fn left_after(days: [Day]) -> Int {
+  if days.last() is some(day) { day.yellow + day.red } else { 0 }
+}
+
+// Plays out the days on a road that starts empty. The arrivals' total has to fit in an Int.
+pub fn play(arrivals: [Count], pace: Count) -> List<Day> {
+  claim result.size == arrivals.size
+  claim every i in 0..result.size {
+    result[i].arrived == arrivals[i] and is_fair(result[i], left_after(result[..i]), pace)
+  }
+
+  // At each dusk, every crab that has arrived is either in the sea or on the road.
+  claim every n in 0..=result.size {
+    arrivals[..n].sum() == result[..n].sum(day => day.crossed) + left_after(result[..n])
+  }
+
+  var days = List<Day>(), overnight: Count = 0
+  for at, arrived in arrivals {
+    invariant days.size == at and overnight == left_after(days)
+    invariant every i in 0..at {
+      days[i].arrived == arrivals[i] and is_fair(days[i], left_after(days[..i]), pace)
+    }
+
+    invariant every n in 0..=at {
+      arrivals[..n].sum() == days[..n].sum(day => day.crossed) + left_after(days[..n])
+    }
+
+    day = pass_day(overnight, arrived, pace)
+    overnight = day.waiting()
+    days.push(day)
+  }
+
+  days
+}
+
+// The smallest pace that leaves the road empty at every dusk. An empty road carries nothing over,
+// so each day only has to clear its own arrivals.
+pub fn smallest_pace(arrivals: [Count]) -> Count { arrivals.max() else 0 }
+
+pub proof fn smallest_pace_is_exact(arrivals: [Count], pace: Count) {
+  claim play(arrivals, pace).all(day => day.is_clear()) == (pace >= smallest_pace(arrivals))
+}

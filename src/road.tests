@@ -1,0 +1,45 @@
+type Few = Int where 0 <= it <= 30
+
+// Follows each crab by itself. The queue holds the day on which each one arrived.
+fn crab_by_crab(arrivals: [Count], pace: Count) -> List<Day> {
+  var queue = Deque<Int>(), days = List<Day>()
+  for today, arrived in arrivals {
+    for _ in 0..arrived { queue.push_back(today) }
+
+    var crossed = 0
+    while crossed < pace and not queue.is_empty() {
+      queue.pop_front()
+      crossed += 1
+    }
+
+    yellow = queue.count(since => since == today)
+    red = queue.count(since => since < today)
+    days.push(Day { arrived, crossed, yellow, red })
+  }
+
+  days
+}
+
+test "one bad Monday ruins Thursday" {
+  expect play([20, 4, 4, 4, 1], 7) == [
+    Day { arrived: 20, crossed: 7, yellow: 13, red: 0 },
+    Day { arrived: 4, crossed: 7, yellow: 4, red: 6 },
+    Day { arrived: 4, crossed: 7, yellow: 4, red: 3 },
+    Day { arrived: 4, crossed: 7, yellow: 4, red: 0 },
+    Day { arrived: 1, crossed: 5, yellow: 0, red: 0 },
+  ]
+}
+
+test "a quiet day's pace isn't saved up" { expect play([0, 6], 5)[1].waiting() == 1 }
+
+test "matches a queue of single crabs" (counts: List<Few>, pace: Few) {
+  arrivals = counts.map(count => Count(count))
+  expect play(arrivals, pace) == crab_by_crab(arrivals, pace)
+}
+
+test "the smallest pace is the first that works" (counts: List<Few>) {
+  arrivals = counts.map(count => Count(count))
+  var pace = 0
+  while crab_by_crab(arrivals, pace).any(day => day.yellow + day.red > 0) { pace += 1 }
+  expect smallest_pace(arrivals) == pace
+}
