@@ -1,0 +1,77 @@
+// A run of daily counts, and how it's read from lines of text.
+import ./road { Count }
+
+// Each day's label and arrivals, in order.
+pub type Migration {
+  pub readonly labels: List<Text> = [],
+  pub readonly arrivals: List<Count> = [],
+  pub readonly total: Count = 0,
+}
+  claim @labels.size == @arrivals.size
+  // The total fits in an Int, so any backlog does too.
+  claim @total == @arrivals.sum()
+
+pub table Problem | message: LogLine {
+  not_utf8        | "it isn't UTF-8"
+  bad_count       | "expected whole numbers from 0 up, as in `8 40 9`, or a label and one count, as in `Mon 40`"
+  unclear_comma   | "a comma could join one number or divide two, so write `1200` or `1, 200`"
+  too_many        | "the counts add up to more than 9,223,372,036,854,775,807"
+}
+
+const separators = ascii_set(" \t,")
+const digits = ascii_set("0123456789")
+
+pub fn Migration.new() -> Migration { Migration {} }
+
+// Adds the next day. One that has no label is named by its number.
+pub fn Migration.add_day(edit self, label: Str, arrived: Count) {
+  if arrived > Int.max_value() - @total { fail Problem.too_many }
+
+  @labels.push(if label.is_empty() { "day {@labels.size + 1}" } else { label })
+  @arrivals.push(arrived)
+  @total += arrived
+}
+
+// Adds the days on one line of input, which has either a run of counts, or a label and a count.
+pub fn Migration.add_line(edit self, bytes: [u8]) {
+  line = (bytes.utf8() else fail Problem.not_utf8).trim()
+  if line.is_empty() or line.starts_with("#") { return }
+  if line.words().any(has_thousands_comma) { fail Problem.unclear_comma }
+
+  fields = line.split_in(separators).filter(field => not field.is_empty())
+  last = fields.last() else fail Problem.bad_count
+  if is_run(fields) {
+    for field in fields { @add_day("", parse_count(field)) }
+  } else {
+    label = line.strip_suffix(last) else fail Problem.bad_count
+    @add_day(label.trim_chars(ascii_set(" \t,:")), parse_count(last))
+  }
+}
+
+// A line that starts with any kind of number is a run, so that a slip such as `3 -4 5` is refused,
+// and not read as one day called "3 -4". A colon marks a label that starts with a number.
+fn is_run(fields: [Str]) -> Bool {
+  fields.first()?.to_float() is not none and not fields.any(field => field.ends_with(":"))
+}
+
+// Whether a word has a part like 1,200 or Mon:1,200. A date, as in 2027-01-04,120, isn't one.
+fn has_thousands_comma(word: Str) -> Bool {
+  parts = word.split(',').list()
+  for at in 1..parts.size {
+    before = parts[at - 1]
+    left = before[(before.find_in(digits) else before.size)..]
+    right = parts[at]
+    if left.size <= 3 and right.size == 3 and is_digits(left) and is_digits(right) { return true }
+  }
+
+  false
+}
+
+fn is_digits(text: Str) -> Bool {
+  not text.is_empty() and text.bytes.all(byte => byte.is_digit())
+}
+
+fn parse_count(field: Str) -> Count {
+  if not is_digits(field) { fail Problem.bad_count }
+  Count.of(field.to_int() else fail Problem.too_many) else panic("digits have no sign")
+}

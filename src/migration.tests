@@ -1,0 +1,56 @@
+fn parse(text: Str) -> Migration {
+  var migration = Migration()
+  for line in text.lines() { migration.add_line(line) }
+  migration
+}
+
+fn days_in(text: Str) -> Text {
+  migration = parse(text)
+  List
+    .filled_by(migration.labels.size, at => "{migration.labels[at]}={migration.arrivals[at]}")
+    .join("; ")
+}
+
+test "a run of counts may be on one line or several" {
+  expect days_in("8 40\t9\n0") == "day 1=8; day 2=40; day 3=9; day 4=0"
+  expect days_in("8,40, 900,") == "day 1=8; day 2=40; day 3=900"
+}
+
+test "a label is whatever comes before the count" {
+  expect days_in("Mon 40\n  Jan 5: 7 \n3") == "Mon=40; Jan 5=7; day 3=3"
+  expect days_in("2027-01-04,120\n09:00 3\n5 Jan: 2") == "2027-01-04=120; 09:00=3; 5 Jan=2"
+  expect days_in("miércoles\t007") == "miércoles=7"
+}
+
+test "blank lines and comments aren't days" { expect days_in("# date,orders\n\n \n4") == "day 1=4" }
+
+test "what isn't a count is refused" {
+  line = each("Mon", "Mon -3", "Mon 2.5", "Mon,", "Mon 3,", "3 -4 5", "-3 4", "2.5 4", "3 x 5", ",")
+  expect parse(line) fails Problem.bad_count
+}
+
+test "a thousands comma is refused, and not read as two numbers" {
+  line = each("1,200", "Mon 1,200", "Mon,1,200", "Mon:1,200", "-1,200", "90,120,100")
+  expect parse(line) fails Problem.unclear_comma
+}
+
+test "the counts may add up to the largest Int, and no more" {
+  expect parse("9223372036854775806 1").total == Int.max_value()
+  expect parse("9223372036854775807 1") fails Problem.too_many
+  expect parse("9223372036854775808") fails Problem.too_many
+}
+
+test "a line has to be UTF-8" {
+  var migration = Migration()
+  expect migration.add_line([0xff, ' ', '1']) fails Problem.not_utf8
+}
+
+test "any counts read back as they were written" (counts: List<u32>) {
+  between = each(" ", ", ", "\n")
+  expect parse(counts.map(count => "{count}").join(between)).arrivals
+    == counts.map(count => Count(count))
+}
+
+test "no line causes a panic" (line: Text) {
+  _ = parse(line) catch _ { return }
+}
