@@ -1,0 +1,39 @@
+// These tests run the real main on a simulated machine.
+import server/scenarios { CommandResult, run_command }
+
+const week = "Mon 20\nTue 4\nWed 4\nThu 4\nFri 1\n"
+
+fn with_tool(scene: fn()) {
+  scenarios.run(main, autostart: false, files: [("week", week)], scene)
+}
+
+test "the last line gives the smallest pace" with scenarios {
+  with_tool(() => {
+    run = run_command("--pace 7 week")
+    expect run.exit_code == 0 and run.stderr == ""
+    expect run.stdout.ends_with("\nSmallest daily pace that would have kept him moving: 20\n")
+    expect run_command("-p 7", input: week) == run
+    expect run_command("-p 7 -", input: week.replace("\n", "\r\n")) == run
+  })
+}
+
+test "bad input is refused, and nothing is drawn" with scenarios {
+  with_tool(() => {
+    expect run_command("-p 7", input: "Mon 3\n\nTue 1,200\nWed 4\n") == CommandResult {
+      exit_code: 1,
+      stderr: "crabs: line 3: {migration.Problem.unclear_comma.message}\n",
+    }
+
+    expect run_command("-p 7", input: "# nothing\n")
+      == CommandResult { exit_code: 1, stderr: "crabs: the input has no counts\n" }
+    expect run_command("-p 7 lost")
+      == CommandResult { exit_code: 2, stderr: "crabs: \"lost\": no such file or folder\n" }
+  })
+}
+
+test "the pace has to be a whole number from 0 up" with scenarios {
+  with_tool(() => {
+    run = run_command(each("week", "week -p -1", "week -p 2.5"))
+    expect run.exit_code == 2 and run.stdout == "" and run.stderr.contains("--pace")
+  })
+}
