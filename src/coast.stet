@@ -1,0 +1,94 @@
+// Draws a day as a strip of forest, road and sea. The crabs head for the sea, on the right.
+//
+// Each part is a grid of blocks. Crabs fill it a column at a time, so that it reads as a bar.
+import ./paint { Row, Style }
+import ./road { Day }
+import ./scale { Scale, drawn }
+
+pub const rows_per_day = 3
+const block_width = 3
+
+const forest_columns = scale.forest_room / rows_per_day
+const road_columns = scale.road_room / rows_per_day
+const sea_columns = scale.sea_room / rows_per_day
+
+const forest = Style { ink: :black, ground: :green }
+const pavement = Style { ink: :black, ground: :white }
+const sea = Style { ink: :cyan, ground: :blue }
+
+// Only waiting crabs are solid blocks, so that the backlog is what stands out. A red one has its
+// own face, for charts without color.
+pub table Crab | face: Str | style: Style {
+  marching     | ">o<"     | Style { ink: :yellow, ground: :green, is_bold: true }
+  yellow       | ">o<"     | Style { ink: :black, ground: :yellow }
+  red          | ">#<"     | Style { ink: :black, ground: :red }
+  swimming     | ">o<"     | Style { ink: :white, ground: :blue, is_bold: true }
+}
+
+pub fn Crab.draw(self, edit row: Row) { row.add(@face, @style) }
+
+// The scenery's patterns have prime lengths, so that they don't line up with the days.
+const trees: List<Text> = [" ^ ", "   ", "^  ", "   ", " ^^", "  ^", "   "]
+const waves: List<Text> = ["~  ", "   ", " ~~", "   ", " ~ "]
+
+pub fn heading() -> Row {
+  var row = Row()
+  row.add(" forest".pad_end(forest_columns * block_width), forest)
+  row.add("{"| road".pad_end(road_columns * block_width + 1)}|", pavement)
+  row.add(" sea".pad_end(sea_columns * block_width), sea)
+  row
+}
+
+// Draws one row of the strip for the day at position `at`.
+pub fn strip_row(day: Day, at: Int, level: Int, per_crab: Scale) -> Row {
+  var row = Row()
+  line = at * rows_per_day + level
+
+  // The forest and the road fill from their seaward edge, and the sea from the shore.
+  for column in reverse 0..forest_columns {
+    if place(column, level) < drawn(day.arrived, per_crab) {
+      Crab.marching.draw(edit row)
+    } else {
+      row.add(scenery(trees, line, column), forest)
+    }
+  }
+
+  row.add("|", pavement)
+  for column in reverse 0..road_columns {
+    if crab_on_road(day, place(column, level), per_crab) is some(crab) {
+      crab.draw(edit row)
+    } else {
+      is_center_line = column == road_columns / 2 and level == rows_per_day / 2
+      row.add(if is_center_line { " : " } else { "   " }, pavement)
+    }
+  }
+
+  row.add("|", pavement)
+  for column in 0..sea_columns {
+    if place(column, level) < drawn(day.crossed, per_crab) {
+      Crab.swimming.draw(edit row)
+    } else {
+      row.add(scenery(waves, line, column), sea)
+    }
+  }
+
+  row
+}
+
+fn place(column: Int, level: Int) -> Int { column * rows_per_day + level }
+
+// The oldest are nearest to the water.
+fn crab_on_road(day: Day, place_in_line: Int, per_crab: Scale) -> Crab? {
+  red = drawn(day.red, per_crab)
+  if place_in_line < red {
+    :red
+  } else if place_in_line < red + drawn(day.yellow, per_crab) {
+    :yellow
+  } else {
+    none
+  }
+}
+
+fn scenery(pattern: [Text], line: Int, column: Int) -> Str {
+  pattern[(line * 3 + column * 2) % pattern.size]
+}

@@ -1,0 +1,44 @@
+fn strip(day: Day, per_crab: Scale) -> List<Text> {
+  List.filled_by(rows_per_day, level => strip_row(day, 0, level, per_crab).text(in_color: false))
+}
+
+// Counts a face in the forest (0), on the road (1) or in the sea (2).
+fn faces(rows: [Text], part: Int, face: Str) -> Int {
+  rows.sum(row => (row.split('|').get(part) else panic("a strip has three parts")).count(face))
+}
+
+fn stands_for(shown: Int, crabs: Int, per_crab: Int) -> Bool {
+  (shown - 1) * per_crab < crabs <= shown * per_crab
+}
+
+test "red crabs sit between the yellow ones and the sea" {
+  expect strip(Day { arrived: 4, crossed: 2, yellow: 4, red: 4 }, 1) == [
+    "       ^^>o<>o<|            >o<>#<>#<|>o< ~~ ~",
+    " ^^^   ^   ^>o<|          : >o<>o<>#<|>o<~   ~~",
+    " ^   ^      >o<|               >o<>#<|      ~",
+  ]
+}
+
+test "each part of each strip shows its crabs, to scale" (counts: List<u32>, pace: u32) {
+  days = road.play(counts.map(count => road.Count(count)), pace)
+  per_crab = scale.choose(days)
+  for day in days {
+    rows = strip(day, per_crab)
+    expect stands_for(faces(rows, 0, ">o<"), day.arrived, per_crab)
+    expect stands_for(faces(rows, 1, ">o<"), day.yellow, per_crab)
+    expect stands_for(faces(rows, 1, ">#<"), day.red, per_crab)
+    expect stands_for(faces(rows, 2, ">o<"), day.crossed, per_crab)
+  }
+}
+
+test "one crab shows on the road, however large the scale" {
+  day = Day { arrived: 1_000_001, crossed: 1_000_000, yellow: 1, red: 0 }
+  expect faces(strip(day, scale.choose([day])), 1, ">o<") == 1
+}
+
+test "waiting crabs are yellow or red blocks on a white road, between green and blue" {
+  row = strip_row(Day { arrived: 1, crossed: 1, yellow: 1, red: 3 }, 0, 0, 1).text(in_color: true)
+  expect row.starts_with("\u{1b}[30;42m")
+  expect row.contains("\u{1b}[30;43m>o<\u{1b}[0m\u{1b}[30;41m>#<\u{1b}[0m\u{1b}[30;47m|")
+  expect row.contains("\u{1b}[36;44m")
+}
