@@ -3,20 +3,22 @@
 // Reads all of the counts, and only then prints, since the scale depends on the worst day.
 import cli
 import io
+import terminal
+import ./chart
 import ./migration { Migration }
-import ./road
-import ./summary
 
 // Charts a backlog as land crabs blocking a coast road. Each line of input has daily counts, as in
 // "8 40 9", or one day's label and count, as in "Mon 40".
 data Options {
   file: cli.FileOrDash?,  // the counts, or else standard input
   pace: Pace,             // how many you can clear in a day
+  color: When = :auto,    // auto uses color on a terminal
 }
 
+type When = auto | on | off
 type Pace = Int where it >= 0, "can't be negative"
 
-Options is cli.Cli { file as "FILE", pace as "-p --pace N" }
+Options is cli.Cli { file as "FILE", pace as "-p --pace N", color as "--color" }
 
 type BadLine { number: Int, problem: migration.Problem }
 type NoCounts {}
@@ -32,6 +34,14 @@ fn read_migration(path: Path?) -> Migration {
   result
 }
 
+fn uses_color(when: When) -> Bool {
+  match when {
+    :auto => terminal.palette(:output) is not :plain | :no_color
+    :on => true
+    :off => false
+  }
+}
+
 fn main() -> u8 {
   options = cli.read<Options>("crabs") catch e { return cli.report(e) }
   crabs = read_migration(options.file?.path()) catch e {
@@ -42,7 +52,7 @@ fn main() -> u8 {
     }
   }
 
-  days = road.play(crabs.arrivals, options.pace)
-  for line in summary.lines(crabs, days, options.pace) { Console.print(line) }
+  in_color = uses_color(options.color)
+  chart.draw(crabs, options.pace, row => Console.print(row.text(in_color)))
   0
 }

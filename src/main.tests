@@ -37,3 +37,19 @@ test "the pace has to be a whole number from 0 up" with scenarios {
     expect run.exit_code == 2 and run.stdout == "" and run.stderr.contains("--pace")
   })
 }
+
+fn has_color(arguments: Str, has_terminal: Bool) -> Bool {
+  run = run_command(arguments, has_terminal: has_terminal)
+  expect run.exit_code == 0
+  run.stdout.has(0x1b)
+}
+
+test "color is for terminals, unless it's asked for or turned off" with scenarios {
+  with_tool(() => {
+    expect has_color("TERM=xterm week -p 7", has_terminal: true)
+    expect has_color("week -p 7 --color on", has_terminal: false)
+    expect not has_color("TERM=xterm week -p 7", has_terminal: false)
+    expect not has_color("TERM=xterm NO_COLOR=1 week -p 7", has_terminal: true)
+    expect not has_color("TERM=xterm week -p 7 --color off", has_terminal: true)
+  })
+}

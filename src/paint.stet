@@ -14,6 +14,12 @@ const reset = "\u{1b}[0m"
 
 pub fn Row.new() -> Row { Row {} }
 
+pub fn Row.of(text: Str, style: Style = Style {}) -> Row {
+  var row = Row()
+  row.add(text, style)
+  row
+}
+
 pub fn Row.add(edit self, text: Str, style: Style = Style {}) {
   if text.is_empty() { return }
   if edit @spans.last() is some(last) and last.style == style {

@@ -1,5 +1,4 @@
 // The lines at the bottom of the chart.
-import ./migration { Migration }
 import ./road { Count, Day }
 
 // A run of days on which the road was never empty, by their positions.
@@ -27,12 +26,12 @@ pub fn counted(count: Int, noun: Str) -> Text {
   "{count.with_commas()} {noun}{if count == 1 { "" } else { "s" }}"
 }
 
-// `days` is the migration as it played out at `pace`.
-pub fn lines(migration: Migration, days: [Day], pace: Count) -> List<Text> {
+// `days` is the arrivals as they played out at `pace`.
+pub fn lines(arrivals: [Count], labels: [Text], days: [Day], pace: Count) -> List<Text> {
   in_sea = days.sum(day => day.crossed).with_commas()
   on_road = (days.last()?.waiting() else 0).with_commas()
   var result: List<Text> = [
-    "{counted(migration.total, "crab")} arrived: {in_sea} in the sea, {on_road} on the road.",
+    "{counted(arrivals.sum(), "crab")} arrived: {in_sea} in the sea, {on_road} on the road.",
   ]
 
   moving = days.count(day => day.is_clear()).with_commas()
@@ -41,7 +40,7 @@ pub fn lines(migration: Migration, days: [Day], pace: Count) -> List<Text> {
   )
 
   if longest_jam(days) is some(jam) {
-    start = migration.labels[jam.first]
+    start = labels[jam.first]
     cause = counted(days[jam.first].arrived, "crab")
     length = counted(jam.days(), "day")
     ending = if jam.last == days.size - 1 {
@@ -53,7 +52,7 @@ pub fn lines(migration: Migration, days: [Day], pace: Count) -> List<Text> {
     result.push("The longest jam began with {cause} on {start}, and {ending}.")
   }
 
-  smallest = road.smallest_pace(migration.arrivals).with_commas()
+  smallest = road.smallest_pace(arrivals).with_commas()
   result.push("Smallest daily pace that would have kept him moving: {smallest}")
   result
 }

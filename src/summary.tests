@@ -1,7 +1,9 @@
+import ./migration { Migration }
+
 fn summary_of(counts: Str, pace: Count) -> List<Text> {
   var migration = Migration()
   migration.add_line(counts)
-  lines(migration, road.play(migration.arrivals, pace), pace)
+  lines(migration.arrivals, migration.labels, road.play(migration.arrivals, pace), pace)
 }
 
 test "a jam is traced to the day that began it" {

@@ -1,0 +1,79 @@
+// Lays out the whole page: a key, a strip for each day, and the summary.
+import printf
+import unicode
+import ./coast { Crab }
+import ./migration { Migration }
+import ./paint { Row, Style }
+import ./road { Count, Day }
+import ./scale { Scale }
+import ./summary
+
+// A longer label is cut short, so that it can't push every day's coast off the screen.
+const max_label_width = 20
+
+const gutter_heading = "+in -out"
+
+// Passes each row to `print`, from top to bottom.
+pub fn draw<E>(crabs: Migration, pace: Count, print: fn(Row) fails E) {
+  days = road.play(crabs.arrivals, pace)
+  per_crab = scale.choose(days)
+  labels = crabs.labels.map(label => shown_label(label))
+  width = gutter_width(labels, days)
+
+  print(Row.of("CRABS ON THE ROAD", Style { is_bold: true }))
+  print(key(per_crab))
+  print(Row())
+
+  var heading = gutter(gutter_heading, width)
+  heading.append(coast.heading())
+  print(heading)
+
+  for at, day in days {
+    for level, note in gutter_notes(labels[at], day) {
+      var row = gutter(note, width, Style { is_bold: level == 0 })
+      row.append(coast.strip_row(day, at, level, per_crab))
+      print(row)
+    }
+  }
+
+  print(Row())
+  for line in summary.lines(crabs.arrivals, labels, days, pace) { print(Row.of(line)) }
+}
+
+fn shown_label(label: Str) -> Text {
+  unicode.truncate(printf.replace_control_chars(label.replace("\t", " ")), max_label_width)
+}
+
+fn key(per_crab: Scale) -> Row {
+  var row = Row()
+  Crab.yellow.draw(edit row)
+  row.add(" came today   ")
+  Crab.red.draw(edit row)
+  row.add(" waited overnight   ")
+  row.add("Each is {if per_crab > 1 { "up to " } else { "" }}{summary.counted(per_crab, "crab")}.")
+  row
+}
+
+// The exact numbers, to the left of a day's strip.
+fn gutter_notes(label: Str, day: Day) -> [Text; coast.rows_per_day] {
+  [
+    label,
+    "+{day.arrived} -{day.crossed}",
+    if day.is_clear() { "clear" } else { "{day.waiting()} left" },
+  ]
+}
+
+fn gutter_width(labels: [Text], days: [Day]) -> Int {
+  var width = gutter_heading.size
+  for at, day in days {
+    for note in gutter_notes(labels[at], day) { width = max(width, unicode.display_width(note)) }
+  }
+
+  width
+}
+
+fn gutter(note: Str, width: Int, style: Style = Style {}) -> Row {
+  var row = Row.of(note, style)
+  row.add(" ".repeat(width + 1 - unicode.display_width(note)))
+  row
+}

@@ -1,0 +1,26 @@
+fn chart_of(input: Str, pace: Count) -> List<Text> {
+  var crabs = Migration(), rows = List<Text>()
+  for line in input.lines() { crabs.add_line(line) }
+  draw(crabs, pace, row => rows.push(row.text(in_color: false)))
+  rows
+}
+
+test "the key gives the scale" {
+  expect chart_of("3", 5)[1].ends_with("Each is 1 crab.")
+  expect chart_of("45", 5)[1].ends_with("Each is up to 3 crabs.")
+}
+
+test "a day's exact numbers are beside its strip" {
+  rows = chart_of("Mon 45\nTue 0", 40)
+  expect rows[4..10].map(row => copy row[..8].trim())
+    == ["Mon", "+45 -40", "5 left", "Tue", "+0 -5", "clear"]
+}
+
+test "the road runs straight past wide labels and large numbers" {
+  rows = chart_of("月曜日 5\nmiércoles 4000000000000\n{"long".repeat(30)} 1", 7)
+  expect rows[3..13].all(row => unicode.display_width(row.cut('|').0) == max_label_width + 16)
+}
+
+test "a label can't send an escape to the terminal" {
+  expect chart_of("\u{1b}[2J\tMon 9", 1).all(row => not row.has(0x1b) and not row.has('\t'))
+}
