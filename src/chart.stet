@@ -6,6 +6,7 @@ import ./migration { Migration }
 import ./paint { Row, Style }
 import ./road { Count, Day }
 import ./scale { Scale }
+import ./sedan { Sedan }
 import ./summary
 
 // A longer label is cut short, so that it can't push every day's coast off the screen.
@@ -28,10 +29,16 @@ pub fn draw<E>(crabs: Migration, pace: Count, print: fn(Row) fails E) {
   heading.append(coast.heading())
   print(heading)
 
+  var car = Sedan()
   for at, day in days {
+    car = car.after(day)
+    [roof, wheels] = car.draw(day)
+    margin = [roof, wheels, Row()]
     for level, note in gutter_notes(labels[at], day) {
       var row = gutter(note, width, Style { is_bold: level == 0 })
       row.append(coast.strip_row(day, at, level, per_crab))
+      row.add(" ")
+      row.append(margin[level])
       print(row)
     }
   }

@@ -24,3 +24,20 @@ test "the road runs straight past wide labels and large numbers" {
 test "a label can't send an escape to the terminal" {
   expect chart_of("\u{1b}[2J\tMon 9", 1).all(row => not row.has(0x1b) and not row.has('\t'))
 }
+
+type Few = Int where 0 <= it <= 12
+
+test "on the page, the car moves exactly when the road is empty" (counts: List<Few>, pace: Few) {
+  rows = chart_of(counts.map(count => "{count}").join(" "), pace)
+  var parked_at = chart_of("1", 0)[5].find_bytes("(O)"), backlog = 0
+  for at, count in counts {
+    backlog = max(backlog + count - pace, 0)
+    strip = rows[4 + at * 3..7 + at * 3]
+    has_crabs = strip.any(row => row.split('|').get(1)?.has('>') == true)
+    expect has_crabs == (backlog > 0)
+
+    wheel = strip[1].find_bytes("(O)")
+    expect (wheel == parked_at) == has_crabs
+    parked_at = wheel
+  }
+}

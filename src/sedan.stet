@@ -1,0 +1,69 @@
+// The old sedan in the margin: when it moves, and what settles on it.
+import ./coast { Crab }
+import ./paint { Row, Style }
+import ./road { Count, Day }
+
+pub type Sedan {
+  pub readonly days_moved: Count = 0,
+  pub readonly days_stuck: Count = 0,  // This counts days in a row, up to today.
+}
+
+pub fn Sedan.new() -> Sedan { Sedan {} }
+
+pub fn Sedan.after(self, day: Day) -> Sedan {
+  // The car moves exactly when the road is empty.
+  claim if day.yellow + day.red == 0 {
+    result.days_moved == @days_moved + 1 and result.days_stuck == 0
+  } else {
+    result.days_moved == @days_moved and result.days_stuck == @days_stuck + 1
+  }
+
+  if day.is_clear() {
+    Sedan { days_moved: @days_moved + 1, days_stuck: 0 }
+  } else {
+    Sedan { days_moved: @days_moved, days_stuck: @days_stuck + 1 }
+  }
+}
+
+const body = Style { ink: :black, ground: :magenta }
+const trim = Style { ink: :magenta }
+const glass = Style { ink: :black, ground: :cyan }
+const tire = Style { ink: :white, ground: :black }
+
+// Each move takes the car a step across the margin. From the last stop, it starts again.
+const stops = 3
+const step_width = 2
+
+// Draws the car as it is at the end of `day`, in two rows.
+pub fn Sedan.draw(self, day: Day) -> [Row; 2] {
+  indent = " ".repeat(@days_moved % stops * step_width)
+  is_moving = @days_stuck == 0
+
+  var top = Row.of("{indent}{if is_moving { "- " } else { "  " }}")
+  @draw_seat(2, day, edit top)
+  top.add("/", body)
+  top.add("[][]", glass)
+  top.add("\\", body)
+  @draw_seat(0, day, edit top)
+  @draw_seat(1, day, edit top)
+
+  var bottom = Row.of("{indent}{if is_moving { "= " } else { "  " }}")
+  bottom.add("[=", body)
+  bottom.add("(O)", tire)
+  bottom.add("=====", body)
+  bottom.add("(O)", tire)
+  bottom.add("=>", body)
+  [top, bottom]
+}
+
+// Another crab climbs on for each day of a jam: two on the hood, and then one on the trunk. They
+// are single crabs from among those on the road, and the oldest climb first.
+fn Sedan.draw_seat(self, seat: Int, day: Day, edit row: Row) {
+  if seat >= min(@days_stuck, day.waiting()) {
+    row.add("___", trim)
+  } else if seat < day.red {
+    Crab.red.draw(edit row)
+  } else {
+    Crab.yellow.draw(edit row)
+  }
+}
