@@ -2,6 +2,7 @@
 import printf
 import unicode
 import ./coast { Crab }
+import ./driver { Driver }
 import ./migration { Migration }
 import ./paint { Row, Style }
 import ./road { Count, Day }
@@ -29,11 +30,12 @@ pub fn draw<E>(crabs: Migration, pace: Count, print: fn(Row) fails E) {
   heading.append(coast.heading())
   print(heading)
 
-  var car = Sedan()
+  var car = Sedan(), voice = Driver()
   for at, day in days {
-    car = car.after(day)
+    before = car
+    car = before.after(day)
     [roof, wheels] = car.draw(day)
-    margin = [roof, wheels, Row()]
+    margin = [roof, wheels, Row.of(voice.remark(before, car))]
     for level, note in gutter_notes(labels[at], day) {
       var row = gutter(note, width, Style { is_bold: level == 0 })
       row.append(coast.strip_row(day, at, level, per_crab))

@@ -41,3 +41,8 @@ test "on the page, the car moves exactly when the road is empty" (counts: List<F
     parked_at = wheel
   }
 }
+
+test "a chart that's labeled by date fits in 80 columns" {
+  rows = chart_of("2027-01-04 9\n".repeat(8) + "2027-01-12 250\n".repeat(30), 10)
+  expect rows.all(row => unicode.display_width(row) <= 80)
+}

@@ -43,13 +43,8 @@ pub fn lines(arrivals: [Count], labels: [Text], days: [Day], pace: Count) -> Lis
     start = labels[jam.first]
     cause = counted(days[jam.first].arrived, "crab")
     length = counted(jam.days(), "day")
-    ending = if jam.last == days.size - 1 {
-      "has lasted {length} so far"
-    } else {
-      "lasted {length}"
-    }
-
-    result.push("The longest jam began with {cause} on {start}, and {ending}.")
+    so_far = if jam.last == days.size - 1 { " so far" } else { "" }
+    result.push("Longest jam: {length}{so_far}, from {start}, when {cause} arrived.")
   }
 
   smallest = road.smallest_pace(arrivals).with_commas()

@@ -10,7 +10,7 @@ test "a jam is traced to the day that began it" {
   expect summary_of("8 0 20 4 4 4 1", 7) == [
     "41 crabs arrived: 41 in the sea, 0 on the road.",
     "At 7 a day, the sedan moved on 2 of 7 days.",
-    "The longest jam began with 20 crabs on day 3, and lasted 4 days.",
+    "Longest jam: 4 days, from day 3, when 20 crabs arrived.",
     "Smallest daily pace that would have kept him moving: 20",
   ]
 }
@@ -19,7 +19,7 @@ test "a jam may outlast the chart" {
   expect summary_of("1", 0) == [
     "1 crab arrived: 0 in the sea, 1 on the road.",
     "At 0 a day, the sedan moved on 0 of 1 day.",
-    "The longest jam began with 1 crab on day 1, and has lasted 1 day so far.",
+    "Longest jam: 1 day so far, from day 1, when 1 crab arrived.",
     "Smallest daily pace that would have kept him moving: 1",
   ]
 }
