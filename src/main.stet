@@ -1,4 +1,5 @@
 // crabs --pace N [FILE]
+// crabs --sample [--seed N] [--pace N]
 //
 // Reads all of the counts, and only then prints, since the scale depends on the worst day.
 import cli
@@ -6,19 +7,29 @@ import io
 import terminal
 import ./chart
 import ./migration { Migration }
+import ./sample
 
 // Charts a backlog as land crabs blocking a coast road. Each line of input has daily counts, as in
 // "8 40 9", or one day's label and count, as in "Mon 40".
 data Options {
   file: cli.FileOrDash?,  // the counts, or else standard input
-  pace: Pace,             // how many you can clear in a day
+  pace: Pace?,            // how many you can clear in a day
+  sample: Bool,           // chart a made-up fortnight, at a pace of 12 unless you give one
+  seed: Int?,             // choose another sample
   color: When = :auto,    // auto uses color on a terminal
 }
+  where sample or pace is not none, "give your daily pace with --pace N, or try --sample",
+    sample or seed is none, "--seed needs --sample",
+    not sample or file is none, "give either a file or --sample"
+
+const default_seed = 1
 
 type When = auto | on | off
 type Pace = Int where it >= 0, "can't be negative"
 
-Options is cli.Cli { file as "FILE", pace as "-p --pace N", color as "--color" }
+Options is cli.Cli {
+  file as "FILE", pace as "-p --pace N", seed as "--seed N", color as "--color"
+}
 
 type BadLine { number: Int, problem: migration.Problem }
 type NoCounts {}
@@ -34,6 +45,11 @@ fn read_migration(path: Path?) -> Migration {
   result
 }
 
+fn load(options: Options) -> Migration {
+  if options.sample { return sample.generate(options.seed else default_seed) }
+  read_migration(options.file?.path())
+}
+
 fn uses_color(when: When) -> Bool {
   match when {
     :auto => terminal.palette(:output) is not :plain | :no_color
@@ -44,7 +60,7 @@ fn uses_color(when: When) -> Bool {
 
 fn main() -> u8 {
   options = cli.read<Options>("crabs") catch e { return cli.report(e) }
-  crabs = read_migration(options.file?.path()) catch e {
+  crabs = load(options) catch e {
     return match e {
       BadLine(bad) => io.report(1, "crabs: line {bad.number}: {bad.problem.message}")
       NoCounts(_) => io.report(1, "crabs: the input has no counts")
@@ -53,6 +69,7 @@ fn main() -> u8 {
   }
 
   in_color = uses_color(options.color)
-  chart.draw(crabs, options.pace, row => Console.print(row.text(in_color)))
+  pace = options.pace else sample.pace  // Only a sample can be without one.
+  chart.draw(crabs, pace, row => Console.print(row.text(in_color)))
   0
 }

@@ -53,3 +53,20 @@ test "color is for terminals, unless it's asked for or turned off" with scenario
     expect not has_color("TERM=xterm week -p 7 --color off", has_terminal: true)
   })
 }
+
+test "the sample needs no input, and takes a seed and a pace" with scenarios {
+  with_tool(() => {
+    usual = run_command("--sample")
+    expect usual.exit_code == 0 and usual.stdout.contains("At 12 a day")
+    expect run_command("--sample --seed {default_seed}") == usual
+    expect run_command("--sample --seed -7").stdout != usual.stdout
+    expect run_command("--sample -p 45").stdout.contains("moved on 14 of 14 days")
+  })
+}
+
+test "options that would be ignored are refused" with scenarios {
+  with_tool(() => {
+    run = run_command(each("--sample week", "week -p 7 --seed 2"))
+    expect run.exit_code == 2 and run.stdout == "" and run.stderr.contains("--sample")
+  })
+}

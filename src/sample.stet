@@ -1,0 +1,24 @@
+// A made-up fortnight, for trying the chart without any counts of your own.
+import random
+import ./migration { Migration }
+
+// This pace copes with every ordinary day of the sample.
+pub const pace = 12
+
+const length = 14
+const weekdays: List<Text> = ["Sat", "Sun", "Mon", "Tue", "Wed", "Thu", "Fri"]
+const bad_monday = 2
+
+// Most days are quiet, but rain brings the crabs out on the first Monday. The same seed always
+// gives the same days.
+pub fn generate(seed: Int) -> Migration {
+  var rng = random.new(seed), result = Migration()
+  for at in 0..length {
+    arrived = if at == bad_monday { rng.between(40, 45) } else { rng.between(5, 11) }
+    result.add_day("{weekdays[at % weekdays.size]} {at + 1}", arrived) catch _ {
+      panic("a sample's total is small")
+    }
+  }
+
+  result
+}
