@@ -35,7 +35,7 @@ pub fn heading() -> Row {
   var row = Row()
   row.add(" forest".pad_end(forest_columns * block_width), forest)
   row.add("{"| road".pad_end(road_columns * block_width + 1)}|", pavement)
-  row.add(" sea".pad_end(sea_columns * block_width), sea)
+  row.add(" sea".pad_end(sea_columns * block_width), Style { ..sea, ink: :white })
   row
 }
 

@@ -22,7 +22,7 @@ data Options {
     sample or seed is none, "--seed needs --sample",
     not sample or file is none, "give either a file or --sample"
 
-const default_seed = 1
+const default_seed = 5
 
 type When = auto | on | off
 type Pace = Int where it >= 0, "can't be negative"

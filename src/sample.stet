@@ -6,15 +6,15 @@ import ./migration { Migration }
 pub const pace = 12
 
 const length = 14
-const weekdays: List<Text> = ["Sat", "Sun", "Mon", "Tue", "Wed", "Thu", "Fri"]
-const bad_monday = 2
+const weekdays: List<Text> = ["Sun", "Mon", "Tue", "Wed", "Thu", "Fri", "Sat"]
+const bad_monday = 1
 
 // Most days are quiet, but rain brings the crabs out on the first Monday. The same seed always
 // gives the same days.
 pub fn generate(seed: Int) -> Migration {
   var rng = random.new(seed), result = Migration()
   for at in 0..length {
-    arrived = if at == bad_monday { rng.between(40, 45) } else { rng.between(5, 11) }
+    arrived = if at == bad_monday { rng.between(40, 45) } else { rng.between(6, 11) }
     result.add_day("{weekdays[at % weekdays.size]} {at + 1}", arrived) catch _ {
       panic("a sample's total is small")
     }

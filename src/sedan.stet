@@ -57,13 +57,14 @@ pub fn Sedan.draw(self, day: Day) -> [Row; 2] {
 }
 
 // Another crab climbs on for each day of a jam: two on the hood, and then one on the trunk. They
-// are single crabs from among those on the road, and the oldest climb first.
+// are single crabs from among those on the road, and the oldest climb first. They aren't solid
+// blocks here, since those would turn the car's outline into a brick.
 fn Sedan.draw_seat(self, seat: Int, day: Day, edit row: Row) {
   if seat >= min(@days_stuck, day.waiting()) {
     row.add("___", trim)
   } else if seat < day.red {
-    Crab.red.draw(edit row)
+    row.add(Crab.red.face, Style { ink: :red, is_bold: true })
   } else {
-    Crab.yellow.draw(edit row)
+    row.add(Crab.yellow.face, Style { ink: :yellow, is_bold: true })
   }
 }
