@@ -1,0 +1,39 @@
+#!/bin/sh
+# Tries the built program, $PROGRAM, in an empty folder.
+set -eu
+
+expect_line() {
+  grep -qxF -- "$1" out || { echo "expected the line '$1', but got: $(tail out)"; exit 1; }
+}
+
+pace_line='Smallest daily pace that would have kept him moving:'
+
+# The pace that it suggests keeps him moving, and one less doesn't.
+"$PROGRAM" --sample > out
+smallest=$(tail -n 1 out | sed "s/^$pace_line //")
+"$PROGRAM" --sample --pace "$smallest" > out
+expect_line "At $smallest a day, the sedan moved on 14 of 14 days."
+"$PROGRAM" --sample --pace $((smallest - 1)) > out
+expect_line "At $((smallest - 1)) a day, the sedan moved on 13 of 14 days."
+
+# Color changes nothing but the color.
+"$PROGRAM" --sample > plain
+"$PROGRAM" --sample --color on | sed "s/$(printf '\033')\[[0-9;]*m//g; s/ *\$//" > out
+diff plain out
+
+# The largest count can wait on the road.
+echo 9223372036854775807 0 | "$PROGRAM" --pace 1 > out
+expect_line "$pace_line 9,223,372,036,854,775,807"
+
+# One bad day can take centuries to clear.
+awk 'BEGIN { print 100000; for (day = 2; day <= 100000; day++) print 1 }' > long
+"$PROGRAM" --pace 2 long > out
+expect_line '199,999 crabs arrived: 199,999 in the sea, 0 on the road.'
+expect_line 'Longest jam: 99,998 days, from day 1, when 100,000 crabs arrived.'
+
+# A bad line stops it before anything is drawn.
+code=0
+printf 'Mon 4\nTue lots\n' | "$PROGRAM" --pace 3 > out 2> err || code=$?
+test "$code" = 1
+test ! -s out
+grep -q '^crabs: line 2: ' err
