@@ -16,3 +16,24 @@
 5. The pace at the bottom would have kept him moving every day, and no smaller one would.
 6. The picture never hides a backlog: even one waiting crab shows, and the worst day fits.
 7. A line that can't be read is refused by its number, and no chart is drawn from the rest.
+
+## Other rules
+- Counts and the pace are whole numbers from 0 up. The road starts empty, and the chart ends with
+  the last count, even if crabs are still waiting. Input with no counts is refused.
+- A line that starts with a number is a run of counts, so `1 12` is two days. To start a label with
+  a number, end it with a colon, as in `1: 12`. On any other line, all but the last field is the
+  label. A day that has none is named by its position.
+- `1,200` is refused, since it could be one count or two. So is `90,120`, but not `90, 120`.
+- Labels are cut to 20 columns, and their control characters are replaced. The chart fits in 80
+  columns while the labels and numbers on the left fit in 10.
+- One scale serves the whole chart, and each group of crabs is rounded up to it. The forest shows all
+  of a day's arrivals, so those crabs appear again on the road or in the sea. The sea shows only that
+  day's crossings.
+- The car steps across the margin when it moves, and starts again from the left after three stops.
+- One more crab climbs on the car for each day of a jam, up to three, and never more than are
+  waiting. Each is a single crab, whatever the scale, and still counts as on the road.
+- The driver's mood depends on how many days in a row he has been stuck, and not on the backlog's
+  size.
+- Of two longest jams, the summary names the earlier.
+- The sample is the same each time, unless you give another seed. It always has one bad Monday, which
+  at the sample's own pace still blocks the road on Thursday.
