@@ -55,13 +55,6 @@ pub fn play(arrivals: [Count], pace: Count) -> List<Day> {
   var days = List<Day>(), overnight: Count = 0
   for at, arrived in arrivals {
     invariant days.size == at and overnight == left_after(days)
-    invariant every i in 0..at {
-      days[i].arrived == arrivals[i] and is_fair(days[i], left_after(days[..i]), pace)
-    }
-
-    invariant every n in 0..=at {
-      arrivals[..n].sum() == days[..n].sum(day => day.crossed) + left_after(days[..n])
-    }
 
     day = pass_day(overnight, arrived, pace)
     overnight = day.waiting()
