@@ -27,16 +27,25 @@ test "a label can't send an escape to the terminal" {
 
 type Few = Int where 0 <= it <= 12
 
+// This is measured from the roadside, since the gutter's width differs from chart to chart.
+fn wheel_position(row: Str) -> Int {
+  row.cut_last('|').1?.find_bytes("(O)") else panic("the row has a road and a car")
+}
+
+test "a wider gutter doesn't move the car" {
+  expect wheel_position(chart_of("1000", 0)[5]) == wheel_position(chart_of("1", 0)[5])
+}
+
 test "on the page, the car moves exactly when the road is empty" (counts: List<Few>, pace: Few) {
   rows = chart_of(counts.map(count => "{count}").join(" "), pace)
-  var parked_at = chart_of("1", 0)[5].find_bytes("(O)"), backlog = 0
+  var parked_at = wheel_position(chart_of("1", 0)[5]), backlog = 0
   for at, count in counts {
     backlog = max(backlog + count - pace, 0)
     strip = rows[4 + at * 3..7 + at * 3]
     has_crabs = strip.any(row => row.split('|').get(1)?.has('>') == true)
     expect has_crabs == (backlog > 0)
 
-    wheel = strip[1].find_bytes("(O)")
+    wheel = wheel_position(strip[1])
     expect (wheel == parked_at) == has_crabs
     parked_at = wheel
   }
