@@ -49,9 +49,15 @@ pub fn Migration.add_line(edit self, bytes: [u8]) {
 }
 
 // A line that starts with any kind of number is a run, so that a slip such as `3 -4 5` is refused,
-// and not read as one day called "3 -4". A colon marks a label that starts with a number.
+// and not read as one day called "3 -4". A label that starts with a number ends with a colon.
 fn is_run(fields: [Str]) -> Bool {
-  fields.first()?.to_float() is not none and not fields.any(field => field.ends_with(":"))
+  has_colon_before_count = fields.get(fields.size - 2)?.ends_with(":") == true
+  fields.first() is some(first) and is_number(first) and not has_colon_before_count
+}
+
+fn is_number(field: Str) -> Bool {
+  _ = field.parse_float() catch e { return e is :too_large }
+  true
 }
 
 // Whether a word has a part like 1,200 or Mon:1,200. A date, as in 2027-01-04,120, isn't one.

@@ -29,6 +29,15 @@ test "what isn't a count is refused" {
   expect parse(line) fails Problem.bad_count
 }
 
+test "a stray colon doesn't turn a run of counts into one day's label" {
+  expect parse(each("8 40: 9 7", "8 40 9:")) fails Problem.bad_count
+}
+
+test "a number that's too large for a float still starts a run" {
+  expect parse("{"9".repeat(400)} 4") fails Problem.too_many
+  expect parse("1e999 4") fails Problem.bad_count
+}
+
 test "a thousands comma is refused, and not read as two numbers" {
   line = each("1,200", "Mon 1,200", "Mon,1,200", "Mon:1,200", "-1,200", "90,120,100")
   expect parse(line) fails Problem.unclear_comma
