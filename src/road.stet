@@ -36,7 +36,7 @@ fn pass_day(overnight: Count, arrived: Count, pace: Count) -> Day {
   }
 }
 
-spec fn left_after(days: [Day]) -> Int {
+pub spec fn left_after(days: [Day]) -> Int {
   if days.last() is some(day) { day.yellow + day.red } else { 0 }
 }
 

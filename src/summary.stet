@@ -6,10 +6,35 @@ data Jam { first: Int, last: Int }
 
 fn Jam.days(self) -> Int { @last - @first + 1 }
 
+// Whether crabs were on the road at dusk on each day from `first` to `last`.
+spec fn is_blocked(days: [Day], first: Int, last: Int) -> Bool {
+  0 <= first <= last < days.size and every at in first..=last { days[at].yellow + days[at].red > 0 }
+}
+
+// No other jam is longer, and none that's as long is earlier.
+spec fn is_longest(jam: Jam, days: [Day]) -> Bool {
+  is_blocked(days, jam.first, jam.last) and every first in 0..days.size {
+    every last in first..days.size {
+      if is_blocked(days, first, last) {
+        last - first < jam.last - jam.first
+          or (last - first == jam.last - jam.first and jam.first <= first)
+      }
+    }
+  }
+}
+
 // The earliest jam wins a tie.
 fn longest_jam(days: [Day]) -> Jam? {
+  claim (result is none) == every day in days { day.yellow + day.red == 0 }
+  claim if result is some(jam) { is_longest(jam, days) }
+
   var longest: Jam? = none, first = 0
   for at, day in days {
+    invariant 0 <= first <= at and (first == 0 or days[first - 1].is_clear())
+    invariant every i in first..at { not days[i].is_clear() }
+    invariant (longest is none) == every i in 0..at { days[i].is_clear() }
+    invariant if longest is some(best) { is_longest(best, days[..at]) }
+
     if day.is_clear() {
       first = at + 1
       continue
@@ -28,6 +53,22 @@ pub fn counted(count: Int, noun: Str) -> Text {
 
 // `days` is the arrivals as they played out at `pace`.
 pub fn lines(arrivals: [Count], labels: [Text], days: [Day], pace: Count) -> List<Text> {
+  // Each line is given letter for letter, so these hold for what's read on the page.
+  claim result.size == if longest_jam(days) is none { 3 } else { 4 }
+  claim result[0]
+    == totals_line(arrivals.sum(), days.sum(day => day.crossed), road.left_after(days))
+  claim result[1] == moves_line(pace, days.count(day => day.yellow + day.red == 0), days.size)
+  claim if longest_jam(days) is some(jam) {
+    result[2] == jam_line(
+      jam.last - jam.first + 1,
+      jam.last == days.size - 1,
+      labels[jam.first],
+      days[jam.first].arrived,
+    )
+  }
+
+  claim result[result.size - 1] == pace_line(road.smallest_pace(arrivals))
+
   in_sea = days.sum(day => day.crossed).with_commas()
   on_road = (days.last()?.waiting() else 0).with_commas()
   var result: List<Text> = [
@@ -50,4 +91,44 @@ pub fn lines(arrivals: [Count], labels: [Text], days: [Day], pace: Count) -> Lis
   smallest = road.smallest_pace(arrivals).with_commas()
   result.push("Smallest daily pace that would have kept him moving: {smallest}")
   result
+}
+
+// The wording, for the claims of `lines`.
+
+spec fn amount(count: Int, noun: [u8]) -> [u8] {
+  decimal_with_commas(count) + " " + noun + if count == 1 { "" } else { "s" }
+}
+
+spec fn totals_line(arrived: Int, in_sea: Int, on_road: Int) -> [u8] {
+  amount(arrived, "crab")
+    + " arrived: "
+    + decimal_with_commas(in_sea)
+    + " in the sea, "
+    + decimal_with_commas(on_road)
+    + " on the road."
+}
+
+spec fn moves_line(pace: Int, moves: Int, days: Int) -> [u8] {
+  "At "
+    + decimal_with_commas(pace)
+    + " a day, the sedan moved on "
+    + decimal_with_commas(moves)
+    + " of "
+    + amount(days, "day")
+    + "."
+}
+
+spec fn jam_line(days: Int, is_ongoing: Bool, label: [u8], arrived: Int) -> [u8] {
+  "Longest jam: "
+    + amount(days, "day")
+    + (if is_ongoing { " so far" } else { "" })
+    + ", from "
+    + label
+    + ", when "
+    + amount(arrived, "crab")
+    + " arrived."
+}
+
+spec fn pace_line(pace: Int) -> [u8] {
+  "Smallest daily pace that would have kept him moving: " + decimal_with_commas(pace)
 }

@@ -35,3 +35,46 @@ test "a road that's always empty has no jam" {
 test "the earlier of two equal jams is named" {
   expect longest_jam(road.play([0, 6, 0, 7, 0], 5)) == Jam { first: 1, last: 1 }
 }
+
+test "the busiest day and the longest jam may come late" {
+  expect summary_of("6 0 0 0 0 0 0 0 0 0 0 7 5 1500 0", 5) == [
+    "1,518 crabs arrived: 26 in the sea, 1,492 on the road.",
+    "At 5 a day, the sedan moved on 10 of 15 days.",
+    "Longest jam: 4 days so far, from day 12, when 7 crabs arrived.",
+    "Smallest daily pace that would have kept him moving: 1,500",
+  ]
+}
+
+type Few = Int where 0 <= it <= 12
+
+// How many are on the road at each dusk.
+fn backlogs(counts: [Few], pace: Int) -> List<Int> {
+  var result = List<Int>()
+  for count in counts { result.push(max((result.last() else 0) + count - pace, 0)) }
+  result
+}
+
+test "the figures agree with a plain count" (counts: List<Few>, pace: Few) {
+  left = backlogs(counts, pace)
+  total = counts.sum()
+  on_road = left.last() else 0
+  in_sea = (total - on_road).with_commas()
+  moves = left.count(crabs => crabs == 0)
+  var expected: List<Text> = [
+    "{counted(total, "crab")} arrived: {in_sea} in the sea, {on_road.with_commas()} on the road.",
+    "At {pace} a day, the sedan moved on {moves} of {counted(counts.size, "day")}.",
+  ]
+
+  // How long he would wait from each day on.
+  waits = List.filled_by(left.size, at => left[at..].find(0) else (left.size - at))
+  if waits.max() is some(longest) and longest > 0 and waits.find(longest) is some(first) {
+    length = "{counted(longest, "day")}{if first + longest == left.size { " so far" } else { "" }}"
+    cause = counted(counts[first], "crab")
+    expected.push("Longest jam: {length}, from day {first + 1}, when {cause} arrived.")
+  }
+
+  var smallest = 0
+  while backlogs(counts, smallest).any(crabs => crabs > 0) { smallest += 1 }
+  expected.push("Smallest daily pace that would have kept him moving: {smallest}")
+  expect summary_of(counts.map(count => "{count}").join(" "), pace) == expected
+}
