@@ -57,6 +57,10 @@ fn remarks(mood: Mood) -> List<Text> {
 
 // `before` is the car as it was yesterday.
 fn mood(before: Sedan, car: Sedan) -> Mood {
+  claim (result is :cruising | :freed) == (car.days_stuck == 0)
+  claim (result is :freed) == (car.days_stuck == 0 and before.days_stuck > 0)
+  claim if car.days_stuck > 0 { result == mood_when_stuck(car.days_stuck) }
+
   if car.days_stuck > 0 {
     mood_when_stuck(car.days_stuck)
   } else if before.days_stuck > 0 {
@@ -66,12 +70,26 @@ fn mood(before: Sedan, car: Sedan) -> Mood {
   }
 }
 
+// Of any two days in jams, he's at least as resigned on the one that follows the longer wait.
+pub proof fn waiting_never_cheers_him(
+  before: Sedan,
+  car: Sedan,
+  before_later: Sedan,
+  later: Sedan,
+) {
+  require 0 < car.days_stuck <= later.days_stuck
+  claim Int(mood(before, car)) <= Int(mood(before_later, later))
+}
+
 // Remembers how many remarks he has made in each mood, so that he uses them all before he repeats.
 pub type Driver { said: Map<Mood, Count> = Map() }
 
 pub fn Driver.new() -> Driver { Driver {} }
 
 pub fn Driver.remark(edit self, before: Sedan, car: Sedan) -> Text {
+  // What he says is one of the remarks for his mood.
+  claim any choice in remarks(mood(before, car)) { result == "\"{choice}\"" }
+
   now = mood(before, car)
   choices = remarks(now)
   edit said = @said.get_or_insert(now, 0)

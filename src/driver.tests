@@ -21,6 +21,40 @@ test "he goes from cheerful to pleading, and starts afresh in the next jam" {
   ]
 }
 
+// Tells his mood from his words alone.
+fn mood_behind(heard: Str) -> Mood {
+  [only] = Mood.all.filter(mood => remarks(mood).any(remark => heard == "\"{remark}\"")) else {
+    panic("a remark belongs to one mood")
+  }
+
+  only
+}
+
+test "his words pass through every mood of a jam, and never go back" {
+  moods = overheard(List.filled(400, Count(each(1, 1000))), 0).map(heard => mood_behind(heard))
+  expect moods[..11] == [
+    :hopeful,
+    :impatient,
+    :bargaining,
+    :bargaining,
+    :weary,
+    :weary,
+    :resigned,
+    :resigned,
+    :resigned,
+    :resigned,
+    :at_peace,
+  ]
+  expect moods[11..].all(mood => mood is :at_peace)
+}
+
+test "he's relieved for one day after a jam of any length" {
+  length = each(1..=13)
+  arrivals = [Count(length + 1)] + List.filled(length + 1, Count(0))
+  moods = overheard(arrivals, 1).map(heard => mood_behind(heard))
+  expect moods[length..] == [:freed, :cruising]
+}
+
 test "he never says the same thing two days running, however long the jam" {
   heard = overheard(List.filled(60, Count(1)), each(0, 1))
   for at in 1..heard.size { expect heard[at] != heard[at - 1] }
