@@ -10,9 +10,32 @@ data Span { text: Text, style: Style }
 
 pub type Row { spans: List<Span> = [] }
 
+// What a row shows, however it's divided into spans.
+pub spec fn Row.letters(self) -> [u8] {
+  opaque
+  @spans.flat_map(span => span.text.bytes)
+}
+
+// How many of its letters are written in a color.
+pub spec fn Row.in_ink(self, color: Color) -> Int {
+  opaque
+  @spans.sum(span => if span.style.ink == color { span.text.size } else { 0 })
+}
+
+// How many of its letters stand on a color.
+pub spec fn Row.on_ground(self, color: Color) -> Int {
+  opaque
+  @spans.sum(span => if span.style.ground == color { span.text.size } else { 0 })
+}
+
 const reset = "\u{1b}[0m"
 
-pub fn Row.new() -> Row { Row {} }
+pub fn Row.new() -> Row {
+  claim result.letters().is_empty()
+  claim every color: Color { result.in_ink(color) == 0 and result.on_ground(color) == 0 }
+
+  Row {}
+}
 
 pub fn Row.of(text: Str, style: Style = Style {}) -> Row {
   var row = Row()
@@ -21,6 +44,16 @@ pub fn Row.of(text: Str, style: Style = Style {}) -> Row {
 }
 
 pub fn Row.add(edit self, text: Str, style: Style = Style {}) {
+  claim @letters() == (old self).letters() + text.bytes
+  claim every color: Color {
+    @in_ink(color) == (old self).in_ink(color) + if style.ink == color { text.size } else { 0 }
+  }
+
+  claim every color: Color {
+    @on_ground(color)
+      == (old self).on_ground(color) + if style.ground == color { text.size } else { 0 }
+  }
+
   if text.is_empty() { return }
   if edit @spans.last() is some(last) and last.style == style {
     last.text.add(text)
@@ -30,11 +63,24 @@ pub fn Row.add(edit self, text: Str, style: Style = Style {}) {
 }
 
 pub fn Row.append(edit self, other: Row) {
+  claim @letters() == (old self).letters() + other.letters()
+  claim every color: Color {
+    @in_ink(color) == (old self).in_ink(color) + other.in_ink(color)
+  }
+
+  claim every color: Color {
+    @on_ground(color) == (old self).on_ground(color) + other.on_ground(color)
+  }
+
   for span in other.spans { @add(span.text, span.style) }
 }
 
 // Each span resets its own colors, so none can leak into the next line or the shell's prompt.
 pub fn Row.text(self, in_color: Bool) -> Text {
+  claim if not in_color {
+    result.bytes.is_prefix_of(@letters()) and every c in @letters()[result.size..] { c.is_space() }
+  }
+
   var result = ""
   for span in @spans {
     if in_color and span.style != Style {} {

@@ -36,6 +36,18 @@ const step_width = 2
 
 // Draws the car as it is at the end of `day`, in two rows.
 pub fn Sedan.draw(self, day: Day) -> [Row; 2] {
+  // It stands at one of three stops, and trails speed lines unless it's stuck.
+  claim result[1].letters()
+    == " ".repeat(@days_moved % 3 * 2)
+      + (if @days_stuck == 0 { "= " } else { "  " })
+      + "[=(O)=====(O)=>"
+
+  // Each crab on it is three letters wide. One climbs on for each day of a jam, up to three, and
+  // they're red as long as there are red crabs to climb.
+  spec riders = min(min(@days_stuck, 3), day.yellow + day.red)
+  claim result[0].in_ink(:red) == 3 * min(riders, day.red)
+  claim result[0].in_ink(:yellow) == 3 * max(riders - day.red, 0)
+
   indent = " ".repeat(@days_moved % stops * step_width)
   is_moving = @days_stuck == 0
 
@@ -60,6 +72,11 @@ pub fn Sedan.draw(self, day: Day) -> [Row; 2] {
 // are single crabs from among those on the road, and the oldest climb first. They aren't solid
 // blocks here, since those would turn the car's outline into a brick.
 fn Sedan.draw_seat(self, seat: Int, day: Day, edit row: Row) {
+  spec is_taken = seat < @days_stuck and seat < day.yellow + day.red
+  claim row.in_ink(:red) == (old row).in_ink(:red) + if is_taken and seat < day.red { 3 } else { 0 }
+  claim row.in_ink(:yellow)
+    == (old row).in_ink(:yellow) + if is_taken and seat >= day.red { 3 } else { 0 }
+
   if seat >= min(@days_stuck, day.waiting()) {
     row.add("___", trim)
   } else if seat < day.red {
