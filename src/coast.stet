@@ -2,7 +2,7 @@
 //
 // Each part is a grid of blocks. Crabs fill it a column at a time, so that it reads as a bar.
 import ./paint { Row, Style }
-import ./road { Day }
+import ./road { Count, Day }
 import ./scale { Scale, drawn }
 
 pub const rows_per_day = 3
@@ -39,13 +39,36 @@ pub fn heading() -> Row {
   row
 }
 
+// How many letters wide the first `crabs` of a part are, in one row of its grid.
+spec fn width_at(level: Int, crabs: Int) -> Int {
+  block_width * ((crabs + rows_per_day - 1 - level) / rows_per_day)
+}
+
+// Between them, a day's three rows show every crab.
+claim every crabs: Count {
+  width_at(0, crabs) + width_at(1, crabs) + width_at(2, crabs) == block_width * crabs
+}
+
 // Draws one row of the strip for the day at position `at`.
 pub fn strip_row(day: Day, at: Int, level: Int, per_crab: Scale) -> Row {
+  proved require scale.fits(day, per_crab) and 0 <= level < rows_per_day
+
+  // Each of these four colors is used for one group of crabs, and for nothing else.
+  claim result.in_ink(:yellow) == width_at(level, drawn(day.arrived, per_crab))
+  claim result.on_ground(:red) == width_at(level, drawn(day.red, per_crab))
+  claim result.on_ground(:red) + result.on_ground(:yellow)
+    == width_at(level, drawn(day.red, per_crab) + drawn(day.yellow, per_crab))
+  claim result.in_ink(:white) == width_at(level, drawn(day.crossed, per_crab))
+
   var row = Row()
   line = at * rows_per_day + level
 
   // The forest and the road fill from their seaward edge, and the sea from the shore.
   for column in reverse 0..forest_columns {
+    invariant row.in_ink(:yellow)
+      == max(width_at(level, drawn(day.arrived, per_crab)) - block_width * column, 0)
+    invariant row.on_ground(:red) == 0 and row.on_ground(:yellow) == 0 and row.in_ink(:white) == 0
+
     if place(column, level) < drawn(day.arrived, per_crab) {
       Crab.marching.draw(edit row)
     } else {
@@ -55,6 +78,16 @@ pub fn strip_row(day: Day, at: Int, level: Int, per_crab: Scale) -> Row {
 
   row.add("|", pavement)
   for column in reverse 0..road_columns {
+    invariant row.in_ink(:yellow) == width_at(level, drawn(day.arrived, per_crab))
+      and row.in_ink(:white) == 0
+    invariant row.on_ground(:red)
+      == max(width_at(level, drawn(day.red, per_crab)) - block_width * column, 0)
+    invariant row.on_ground(:red) + row.on_ground(:yellow) == max(
+      width_at(level, drawn(day.red, per_crab) + drawn(day.yellow, per_crab))
+        - block_width * column,
+      0,
+    )
+
     if crab_on_road(day, place(column, level), per_crab) is some(crab) {
       crab.draw(edit row)
     } else {
@@ -64,7 +97,14 @@ pub fn strip_row(day: Day, at: Int, level: Int, per_crab: Scale) -> Row {
   }
 
   row.add("|", pavement)
+  spec land = row
   for column in 0..sea_columns {
+    invariant row.in_ink(:white)
+      == min(width_at(level, drawn(day.crossed, per_crab)), block_width * column)
+    invariant row.in_ink(:yellow) == land.in_ink(:yellow)
+      and row.on_ground(:red) == land.on_ground(:red)
+      and row.on_ground(:yellow) == land.on_ground(:yellow)
+
     if place(column, level) < drawn(day.crossed, per_crab) {
       Crab.swimming.draw(edit row)
     } else {

@@ -1,3 +1,6 @@
+import ./paint { Color }
+import ./screen
+
 fn strip(day: Day, per_crab: Scale) -> List<Text> {
   List.filled_by(rows_per_day, level => strip_row(day, 0, level, per_crab).text(in_color: false))
 }
@@ -41,4 +44,31 @@ test "waiting crabs are yellow or red blocks on a white road, between green and 
   expect row.starts_with("\u{1b}[30;42m")
   expect row.contains("\u{1b}[30;43m>o<\u{1b}[0m\u{1b}[30;41m>#<\u{1b}[0m\u{1b}[30;47m|")
   expect row.contains("\u{1b}[36;44m")
+}
+
+// A letter for the color behind each character, with k for black.
+fn grounds(row: Row) -> Text {
+  screen.cells(row.text(in_color: true)).map(cell => initial(cell.style.ground)).join("")
+}
+
+fn initial(color: Color?) -> Text {
+  name = color?.name else return "."
+  if name == "black" { "k" } else { name[..1] }
+}
+
+test "only waiting crabs change the ground's color" {
+  day = Day { arrived: 7, crossed: 4, yellow: 7, red: 4 }
+  expect List.filled_by(rows_per_day, level => grounds(strip_row(day, 0, level, 1))) == [
+    "gggggggggggggggwwwwwwwwwwyyyyyyrrrrrrwbbbbbbbbb",
+    "gggggggggggggggwwwwwwwwwwyyyyyyyyyrrrwbbbbbbbbb",
+    "gggggggggggggggwwwwwwwwwwwwwyyyyyyrrrwbbbbbbbbb",
+  ]
+  expect grounds(heading()) == "gggggggggggggggwwwwwwwwwwwwwwwwwwwwwwwbbbbbbbbb"
+}
+
+test "no crab or scenery is drawn in the color of its ground" {
+  row = strip_row(Day { arrived: 4, crossed: 4, yellow: 4, red: 4 }, each(0..7), each(0..3), 1)
+  for cell in screen.cells(row.text(in_color: true)) {
+    expect cell.style.ink is not none and cell.style.ink != cell.style.ground
+  }
 }

@@ -16,7 +16,7 @@ pub fn drawn(crabs: Count, scale: Scale) -> Count {
   crabs.ceil_div(scale)
 }
 
-spec fn fits(day: Day, scale: Scale) -> Bool {
+pub spec fn fits(day: Day, scale: Scale) -> Bool {
   drawn(day.arrived, scale) <= forest_room
     and drawn(day.yellow, scale) + drawn(day.red, scale) <= road_room
     and drawn(day.crossed, scale) <= sea_room
