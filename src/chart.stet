@@ -17,6 +17,37 @@ const gutter_heading = "+in -out"
 
 // Passes each row to `print`, from top to bottom.
 pub fn draw<E>(crabs: Migration, pace: Count, print: fn(Row) fails E) {
+  spec played = road.play(crabs.arrivals, pace)
+
+  // Each day's strip is drawn once, in order, and all at one scale.
+  claim before coast.strip_row(day, at, level, per_crab) {
+    coast.strip_row.calls.size == 3 * at + level
+      and 0 <= at < played.size
+      and day == played[at]
+      and per_crab == scale.choose(played)
+  } except [print]
+
+  claim if succeeds { coast.strip_row.calls.size == 3 * crabs.arrivals.size } except [print]
+
+  // The car beside it, and the driver who speaks, have lived through the days up to that one.
+  claim before Sedan.draw(car, day) {
+    at = Sedan.draw.calls.size
+    at < played.size and day == played[at] and car.has_seen(played[..at + 1])
+  } except [print]
+
+  claim before Driver.remark(_, before, car) {
+    at = Driver.remark.calls.size
+    at < played.size and before.has_seen(played[..at]) and car.has_seen(played[..at + 1])
+  } except [print]
+
+  // The summary is of the same days.
+  claim before summary.lines(arrivals, labels, days, its_pace) {
+    arrivals == crabs.arrivals
+      and days == played
+      and its_pace == pace
+      and labels == crabs.labels.map(label => shown_label(label))
+  } except [print]
+
   days = road.play(crabs.arrivals, pace)
   per_crab = scale.choose(days)
   labels = crabs.labels.map(label => shown_label(label))
@@ -32,6 +63,10 @@ pub fn draw<E>(crabs: Migration, pace: Count, print: fn(Row) fails E) {
 
   var car = Sedan(), voice = Driver()
   for at, day in days {
+    invariant Sedan.draw.calls.size == at and Driver.remark.calls.size == at
+    invariant coast.strip_row.calls.size == 3 * at
+    invariant car.has_seen(days[..at])
+
     before = car
     car = before.after(day)
     [roof, wheels] = car.draw(day)

@@ -25,6 +25,16 @@ pub fn Sedan.after(self, day: Day) -> Sedan {
   }
 }
 
+// It has moved on each of `days` that ended with an empty road, and been stuck since the last.
+pub spec fn Sedan.has_seen(self, days: [Day]) -> Bool {
+  @days_moved == days.count(day => day.yellow + day.red == 0) and @days_stuck == latest_jam(days)
+}
+
+spec fn latest_jam(days: [Day]) -> Int {
+  last = days.last() else return 0
+  if last.yellow + last.red == 0 { 0 } else { latest_jam(days[..days.size - 1]) + 1 }
+}
+
 const body = Style { ink: :black, ground: :magenta }
 const trim = Style { ink: :magenta }
 const glass = Style { ink: :black, ground: :cyan }
