@@ -1,5 +1,6 @@
 // These tests run the real main on a simulated machine.
 import server/scenarios { CommandResult, run_command }
+import ./page
 
 const week = "Mon 20\nTue 4\nWed 4\nThu 4\nFri 1\n"
 
@@ -69,4 +70,34 @@ test "options that would be ignored are refused" with scenarios {
     run = run_command(each("--sample week", "week -p 7 --seed 2"))
     expect run.exit_code == 2 and run.stdout == "" and run.stderr.contains("--sample")
   })
+}
+
+fn check_chart(counts: [Int], pace: Int) {
+  labels = List.filled_by(counts.size, at => "No. {at + 100}")
+  input = List.filled_by(counts.size, at => "{labels[at]}: {counts[at]}\n").join("")
+  run = run_command("--pace {pace} --color on", input: input)
+  expect run.exit_code == 0 and run.stderr == ""
+  page.check(run.stdout, labels, counts, pace)
+}
+
+// Counts that are close to the pace make jams that come and go.
+type Few = Int where 0 <= it <= 12
+type Fortnight = List<Few> where 1 <= it.size <= 14
+
+test "the printed chart shows what happened" (counts: Fortnight, pace: Few) with scenarios {
+  with_tool(
+    () => for unit in [1, 7, 1_000_003] {
+      check_chart(counts.map(count => count * unit), pace * unit)
+    }
+  )
+}
+
+test "so does a long one, whose worst day comes late" with scenarios {
+  counts = List.filled_by(120, at => if at == 70 { 150 } else { at * at % 13 })
+  with_tool(() => check_chart(counts, each(0, 6, 10, 149, 150)))
+}
+
+test "one crab blocks the road, next to the largest counts" with scenarios {
+  half = Int.max_value() / 2
+  with_tool(() => check_chart([half, half + 1, 0], each(0, half, Int.max_value())))
 }

@@ -1,0 +1,139 @@
+// Reads a whole printed chart as a person would, and checks it against a count of its own. It uses
+// none of the program's functions, so that a slip there can't hide here.
+import ./paint { Color }
+import ./screen { Cell }
+
+const first_strip = 4
+
+// What a day should look like at dusk.
+data Dusk { arrived: Int, crossed: Int, red: Int, yellow: Int, moves: Int, stuck: Int }
+
+fn Dusk.waiting(self) -> Int { @red + @yellow }
+
+// Keeps what's left of each day's arrivals, and spends the pace on the earliest first.
+fn dusks(counts: [Int], pace: Int) -> List<Dusk> {
+  var left = List<Int>(), result = List<Dusk>(), moves = 0, stuck = 0
+  for today, arrived in counts {
+    left.push(arrived)
+    var crossed = 0
+    for edit crabs in left {
+      leaving = min(crabs, pace - crossed)
+      crabs -= leaving
+      crossed += leaving
+    }
+
+    if left.sum() == 0 { moves += 1 }
+    stuck = if left.sum() == 0 { 0 } else { stuck + 1 }
+    red = left[..today].sum()
+    result.push(Dusk { arrived, crossed, red, yellow: left[today], moves, stuck })
+  }
+
+  result
+}
+
+// One printed row of a day. The columns are counted from where the forest's green begins.
+data Parts { note: Text, forest: List<Cell>, road: List<Cell>, sea: List<Cell>, margin: List<Cell> }
+
+fn parts_of(line: Str) -> Parts {
+  cells = screen.cells(line)
+  start = cells.find_where(cell => cell.style.ground == :green) else panic("a strip has a forest")
+  coast = cells[start..]
+  Parts {
+    note: screen.letters(cells[..start]).trim(),
+    forest: coast[..15],
+    road: coast[15..38],
+    sea: coast[38..47],
+    margin: coast[48..],
+  }
+}
+
+fn faces_in(cells: [Cell], face: Str) -> Int { screen.letters(cells).count(face) }
+
+fn on_ground(cells: [Cell], color: Color) -> List<Cell> {
+  cells.filter(cell => cell.style.ground == color)
+}
+
+fn in_ink(cells: [Cell], color: Color) -> List<Cell> {
+  cells.filter(cell => cell.style.ink == color)
+}
+
+fn check_coast(rows: [Parts], dusk: Dusk, per_crab: Int) {
+  forest = rows.flat_map(row => row.forest)
+  expect on_ground(forest, :green) == forest
+  expect faces_in(forest, ">o<") == dusk.arrived.ceil_div(per_crab)
+
+  road = rows.flat_map(row => row.road)
+  expect screen.letters(on_ground(road, :red)) == ">#<".repeat(dusk.red.ceil_div(per_crab))
+  expect screen.letters(on_ground(road, :yellow)) == ">o<".repeat(dusk.yellow.ceil_div(per_crab))
+  expect road.all(cell => cell.style.ground is some(:white | :red | :yellow))
+  expect faces_in(on_ground(road, :white), ">") == 0
+
+  sea = rows.flat_map(row => row.sea)
+  expect on_ground(sea, :blue) == sea
+  expect faces_in(sea, ">o<") == dusk.crossed.ceil_div(per_crab)
+}
+
+fn check_car(roof: [Cell], wheels: [Cell], dusk: Dusk) {
+  indent = "  ".repeat(dusk.moves % 3)
+  is_moving = dusk.waiting() == 0
+  expect screen.letters(wheels) == "{indent}{if is_moving { "=" } else { " " }} [=(O)=====(O)=>"
+  expect screen.letters(roof).starts_with("{indent}{if is_moving { "-" } else { " " }} ")
+  expect screen.letters(roof).find_bytes("/[][]") == indent.size + 5
+
+  riders = min(min(dusk.stuck, 3), dusk.waiting())
+  red = min(riders, dusk.red)
+  expect screen.letters(in_ink(roof, :red)) == ">#<".repeat(red)
+  expect screen.letters(in_ink(roof, :yellow)) == ">o<".repeat(riders - red)
+}
+
+fn scale_in_key(line: Str) -> Int {
+  key = screen.cells(line)
+  expect screen.letters(key).starts_with(">o< came today   >#< waited overnight   Each is ")
+  expect screen.letters(on_ground(key, :yellow)) == ">o<"
+  expect screen.letters(on_ground(key, :red)) == ">#<"
+  screen.letters(key).replace(",", "").words().filter_map(word => word.to_int()).first()
+    else panic("the key has a number")
+}
+
+fn check_summary(lines: [Str], days: [Dusk], labels: [Text], pace: Int) {
+  last = days.last() else panic("a chart has a day")
+  in_sea = days.sum(day => day.crossed).with_commas()
+  expect lines[0].starts_with("{days.sum(day => day.arrived).with_commas()} crab")
+  expect lines[0].ends_with(": {in_sea} in the sea, {last.waiting().with_commas()} on the road.")
+  expect lines[1].starts_with(
+    "At {pace.with_commas()} a day, the sedan moved on {last.moves} of {days.size} day"
+  )
+
+  longest = days.map(day => day.stuck).max() else 0
+  expect lines.size == if longest > 0 { 4 } else { 3 }
+  if longest > 0 and days.find_where(day => day.stuck == longest) is some(end) {
+    expect lines[2].starts_with("Longest jam: {longest} day")
+    expect lines[2].contains(", from {labels[end + 1 - longest]}, ")
+  }
+
+  // The pace at the bottom works, and one less doesn't.
+  figure = lines.last()?.strip_prefix("Smallest daily pace that would have kept him moving: ")
+  smallest = figure?.replace(",", "").to_int() else panic("the last line gives a pace")
+  counts = days.map(day => day.arrived)
+  expect dusks(counts, smallest).all(day => day.waiting() == 0)
+  expect smallest == 0 or dusks(counts, smallest - 1).any(day => day.waiting() > 0)
+}
+
+// `output` is in color.
+pub fn check(output: Str, labels: [Text], counts: [Int], pace: Int) {
+  lines = output.lines()
+  per_crab = scale_in_key(lines[1])
+  days = dusks(counts, pace)
+  for at, dusk in days {
+    rows = lines[first_strip + 3 * at..][..3].map(line => parts_of(line))
+    backlog = if dusk.waiting() == 0 { "clear" } else { "{dusk.waiting()} left" }
+    expect rows.map(row => row.note) == [labels[at], "+{dusk.arrived} -{dusk.crossed}", backlog]
+    check_coast(rows, dusk, per_crab)
+    check_car(rows[0].margin, rows[1].margin, dusk)
+    expect screen.letters(rows[2].margin).starts_with("\"")
+  }
+
+  end = first_strip + 3 * days.size
+  expect lines[end] == ""
+  check_summary(lines[end + 1..], days, labels, pace)
+}
