@@ -82,6 +82,7 @@ pub fn draw<E>(crabs: Migration, pace: Count, print: fn(Row) fails E) {
 
   print(Row())
   for line in summary.lines(crabs.arrivals, labels, days, pace) { print(Row.of(line)) }
+  print(Row.of(summary.advice(crabs.arrivals)))
 }
 
 fn shown_label(label: Str) -> Text {

@@ -7,7 +7,9 @@ import io
 import terminal
 import ./chart
 import ./migration { Migration }
+import ./road
 import ./sample
+import ./summary
 
 // Charts a backlog as land crabs blocking a coast road. Each line of input has daily counts, as in
 // "8 40 9", or one day's label and count, as in "Mon 40".
@@ -59,6 +61,26 @@ fn uses_color(when: When) -> Bool {
 }
 
 fn main() -> u8 {
+  // Nothing is printed until all of the input has been read, and none of it was refused.
+  claim before Console.print(_) { load returned _ and Migration.add_line never failed }
+  claim if Migration.add_line failed _ { result == 1 }
+
+  // What's charted is what was read, at the pace that was asked for.
+  claim before chart.draw(charted, its_pace, _) {
+    any cli.read<Options>(_, _, _, _, _) returned asked {
+      its_pace == (asked.pace else sample.pace) and any load(_) returned loaded {
+        charted.arrivals == loaded.arrivals and charted.labels == loaded.labels
+      }
+    }
+  }
+
+  // The last line that's printed gives the smallest pace for those counts.
+  claim after load(_) returned loaded {
+    result == 0
+      and last Console.print(line) returned _
+      and line == summary.pace_line(road.smallest_pace(loaded.arrivals))
+  }
+
   options = cli.read<Options>("crabs") catch e { return cli.report(e) }
   crabs = load(options) catch e {
     return match e {

@@ -28,6 +28,10 @@ pub spec fn Row.on_ground(self, color: Color) -> Int {
   @spans.sum(span => if span.style.ground == color { span.text.size } else { 0 })
 }
 
+pub spec fn Row.is_plain(self) -> Bool {
+  every span in @spans { span.style == Style {} }
+}
+
 const reset = "\u{1b}[0m"
 
 pub fn Row.new() -> Row {
@@ -38,6 +42,9 @@ pub fn Row.new() -> Row {
 }
 
 pub fn Row.of(text: Str, style: Style = Style {}) -> Row {
+  claim result.letters() == text.bytes
+  claim if style == Style {} { result.is_plain() }
+
   var row = Row()
   row.add(text, style)
   row
@@ -77,12 +84,20 @@ pub fn Row.append(edit self, other: Row) {
 
 // Each span resets its own colors, so none can leak into the next line or the shell's prompt.
 pub fn Row.text(self, in_color: Bool) -> Text {
-  claim if not in_color {
+  claim if not in_color or @is_plain() {
     result.bytes.is_prefix_of(@letters()) and every c in @letters()[result.size..] { c.is_space() }
   }
 
+  claim if @is_plain() and @letters().last() is some(end) and not end.is_space() {
+    result == @letters()
+  }
+
   var result = ""
-  for span in @spans {
+  for at, span in @spans {
+    invariant if not in_color or @is_plain() {
+      result == @spans[..at].flat_map(done => done.text.bytes)
+    }
+
     if in_color and span.style != Style {} {
       result.add("{span.style.escape()}{span.text}{reset}")
     } else {

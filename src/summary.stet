@@ -54,7 +54,7 @@ pub fn counted(count: Int, noun: Str) -> Text {
 // `days` is the arrivals as they played out at `pace`.
 pub fn lines(arrivals: [Count], labels: [Text], days: [Day], pace: Count) -> List<Text> {
   // Each line is given letter for letter, so these hold for what's read on the page.
-  claim result.size == if longest_jam(days) is none { 3 } else { 4 }
+  claim result.size == if longest_jam(days) is none { 2 } else { 3 }
   claim result[0]
     == totals_line(arrivals.sum(), days.sum(day => day.crossed), road.left_after(days))
   claim result[1] == moves_line(pace, days.count(day => day.yellow + day.red == 0), days.size)
@@ -66,8 +66,6 @@ pub fn lines(arrivals: [Count], labels: [Text], days: [Day], pace: Count) -> Lis
       days[jam.first].arrived,
     )
   }
-
-  claim result[result.size - 1] == pace_line(road.smallest_pace(arrivals))
 
   in_sea = days.sum(day => day.crossed).with_commas()
   on_road = (days.last()?.waiting() else 0).with_commas()
@@ -88,12 +86,18 @@ pub fn lines(arrivals: [Count], labels: [Text], days: [Day], pace: Count) -> Lis
     result.push("Longest jam: {length}{so_far}, from {start}, when {cause} arrived.")
   }
 
-  smallest = road.smallest_pace(arrivals).with_commas()
-  result.push("Smallest daily pace that would have kept him moving: {smallest}")
   result
 }
 
-// The wording, for the claims of `lines`.
+// The chart's last line.
+pub fn advice(arrivals: [Count]) -> Text {
+  claim result == pace_line(road.smallest_pace(arrivals))
+
+  smallest = road.smallest_pace(arrivals).with_commas()
+  "Smallest daily pace that would have kept him moving: {smallest}"
+}
+
+// The wording, for the claims above.
 
 spec fn amount(count: Int, noun: [u8]) -> [u8] {
   decimal_with_commas(count) + " " + noun + if count == 1 { "" } else { "s" }
@@ -129,6 +133,10 @@ spec fn jam_line(days: Int, is_ongoing: Bool, label: [u8], arrived: Int) -> [u8]
     + " arrived."
 }
 
-spec fn pace_line(pace: Int) -> [u8] {
+pub spec fn pace_line(pace: Int) -> [u8] {
+  opaque
+
+  claim result.last() is some(end) and not end.is_space()
+
   "Smallest daily pace that would have kept him moving: " + decimal_with_commas(pace)
 }

@@ -3,7 +3,8 @@ import ./migration { Migration }
 fn summary_of(counts: Str, pace: Count) -> List<Text> {
   var migration = Migration()
   migration.add_line(counts)
-  lines(migration.arrivals, migration.labels, road.play(migration.arrivals, pace), pace)
+  days = road.play(migration.arrivals, pace)
+  lines(migration.arrivals, migration.labels, days, pace) + [advice(migration.arrivals)]
 }
 
 test "a jam is traced to the day that began it" {
