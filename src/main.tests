@@ -32,6 +32,26 @@ test "bad input is refused, and nothing is drawn" with scenarios {
   })
 }
 
+test "the first bad line is named, wherever it is and whatever is wrong" with scenarios {
+  with_tool(() => {
+    bad: [List<u8>; 4] = [
+      copy "Tue lots".bytes,
+      copy "1,200".bytes,
+      [0xff, ' ', '1'],
+      copy "9223372036854775807".bytes,
+    ]
+    problems: [migration.Problem; 4] = [:bad_count, :unclear_comma, :not_utf8, :too_many]
+    kind = each(0..4)
+    skipped = each(0, 1, 400)
+    input =
+      concat(["1 2\n", "\n# note\nMon 3\r\n".repeat(skipped), bad[kind], each("", "\n4\nx\n")])
+    expect run_command("-p 7", input: input) == CommandResult {
+      exit_code: 1,
+      stderr: "crabs: line {3 * skipped + 2}: {problems[kind].message}\n",
+    }
+  })
+}
+
 test "the pace has to be a whole number from 0 up" with scenarios {
   with_tool(() => {
     run = run_command(each("week", "week -p -1", "week -p 2.5"))

@@ -25,6 +25,9 @@ pub fn Migration.new() -> Migration { Migration {} }
 
 // Adds the next day. One that has no label is named by its number.
 pub fn Migration.add_day(edit self, label: Str, arrived: Count) {
+  claim fails == (old @total + arrived > Int.max_value())
+  claim if succeeds { @arrivals == old @arrivals + [arrived] }
+
   if arrived > Int.max_value() - @total { fail Problem.too_many }
 
   @labels.push(if label.is_empty() { "day {@labels.size + 1}" } else { label })
@@ -34,6 +37,9 @@ pub fn Migration.add_day(edit self, label: Str, arrived: Count) {
 
 // Adds the days on one line of input, which has either a run of counts, or a label and a count.
 pub fn Migration.add_line(edit self, bytes: [u8]) {
+  // A line never changes the counts that came before it.
+  claim (old @arrivals).is_prefix_of(@arrivals)
+
   line = (bytes.utf8() else fail Problem.not_utf8).trim()
   if line.is_empty() or line.starts_with("#") { return }
   if line.words().any(has_thousands_comma) { fail Problem.unclear_comma }

@@ -60,6 +60,45 @@ test "any counts read back as they were written" (counts: List<u32>) {
     == counts.map(count => Count(count))
 }
 
+table Label | written: Str | shown: Str {
+  weekday   | "Mon"        | "Mon"
+  two_words | "Jan 5"      | "Jan 5"
+  date      | "2027-01-04" | "2027-01-04"
+  time      | "09:00"      | "09:00"
+  numbered  | "5 Jan:"     | "5 Jan"
+  just_year | "2027:"      | "2027"
+}
+
+table Gap | text: Str {
+  space   | " "
+  tab     | "\t"
+  comma   | ", "
+}
+
+type Line = blank | comment(u32) | run(List<u32>, Gap) | labeled(Label, Gap, u32)
+
+test "any mix of lines reads back, with each label on its own day" (lines: List<Line>) {
+  var text = "", expected = List<Text>()
+  for line in lines {
+    match line {
+      :blank => text.add(" \t")
+      :comment(count) => text.add("# Mon {count}")
+      :run(counts, gap) => for count in counts {
+        text.add("{count}{gap.text}")
+        expected.push("day {expected.size + 1}={count}")
+      }
+      :labeled(label, gap, count) => {
+        text.add("{label.written}{gap.text}{count}")
+        expected.push("{label.shown}={count}")
+      }
+    }
+
+    text.add("\n")
+  }
+
+  expect days_in(text) == expected.join("; ")
+}
+
 test "no line causes a panic" (line: Text) {
   _ = parse(line) catch _ { return }
 }
