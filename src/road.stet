@@ -40,8 +40,10 @@ pub spec fn left_after(days: [Day]) -> Int {
   if days.last() is some(day) { day.yellow + day.red } else { 0 }
 }
 
-// Plays out the days on a road that starts empty. The arrivals' total has to fit in an Int.
+// Plays out the days on a road that starts empty.
 pub fn play(arrivals: [Count], pace: Count) -> List<Day> {
+  proved require arrivals.sum() <= Int.max_value()
+  claim never panics
   claim result.size == arrivals.size
   claim every i in 0..result.size {
     result[i].arrived == arrivals[i] and is_fair(result[i], left_after(result[..i]), pace)
@@ -69,5 +71,6 @@ pub fn play(arrivals: [Count], pace: Count) -> List<Day> {
 pub fn smallest_pace(arrivals: [Count]) -> Count { arrivals.max() else 0 }
 
 pub proof fn smallest_pace_is_exact(arrivals: [Count], pace: Count) {
+  require arrivals.sum() <= Int.max_value()
   claim play(arrivals, pace).all(day => day.is_clear()) == (pace >= smallest_pace(arrivals))
 }
