@@ -21,6 +21,15 @@ test "the road runs straight past wide labels and large numbers" {
   expect rows[3..13].all(row => unicode.display_width(row.cut('|').0) == max_label_width + 16)
 }
 
+test "a label is cut to 20 columns, beside its strip and in the summary" {
+  whole = chart_of("{"x".repeat(20)} 9", 1)
+  expect whole[4].starts_with("{"x".repeat(20)} ")
+
+  cut = chart_of("{"x".repeat(21)} 9", 1)
+  expect cut[4].starts_with("{"x".repeat(19)}… ")
+  expect cut[10] == "Longest jam: 1 day so far, from {"x".repeat(19)}…, when 9 crabs arrived."
+}
+
 test "a label can't send an escape to the terminal" {
   expect chart_of("\u{1b}[2J\tMon 9", 1).all(row => not row.has(0x1b) and not row.has('\t'))
 }
@@ -54,4 +63,9 @@ test "on the page, the car moves exactly when the road is empty" (counts: List<F
 test "a chart that's labeled by date fits in 80 columns" {
   rows = chart_of("2027-01-04 9\n".repeat(8) + "2027-01-12 250\n".repeat(30), 10)
   expect rows.all(row => unicode.display_width(row) <= 80)
+}
+
+test "it fits at each of the car's stops" {
+  input = "2027-01-04 9\n".repeat(each(6, 7, 8)) + "2027-01-12 30\n".repeat(40)
+  expect chart_of(input, 10).all(row => unicode.display_width(row) <= 80)
 }

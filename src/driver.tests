@@ -60,6 +60,12 @@ test "he never says the same thing two days running, however long the jam" {
   for at in 1..heard.size { expect heard[at] != heard[at - 1] }
 }
 
+test "he uses all of a mood's remarks before he repeats one" {
+  choices = remarks(:at_peace)
+  heard = overheard(List.filled(10 + choices.size, Count(1)), 0)
+  expect Set.of(heard[10..]).size == choices.size
+}
+
 test "every remark fits the margin" {
   for remark in remarks(each(Mood.all)) { expect remark.char_count() <= 19 }
 }

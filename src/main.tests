@@ -85,6 +85,15 @@ test "the sample needs no input, and takes a seed and a pace" with scenarios {
   })
 }
 
+test "the usual sample never changes" with scenarios {
+  with_tool(() => {
+    week_days = ["Sun", "Mon", "Tue", "Wed", "Thu", "Fri", "Sat"]
+    labels = List.filled_by(14, at => "{week_days[at % 7]} {at + 1}")
+    counts = [7, 43, 9, 10, 9, 10, 9, 10, 8, 8, 11, 7, 8, 10]
+    page.check(run_command("--sample --color on").stdout, labels, counts, 12)
+  })
+}
+
 test "options that would be ignored are refused" with scenarios {
   with_tool(() => {
     run = run_command(each("--sample week", "week -p 7 --seed 2"))
@@ -120,4 +129,38 @@ test "so does a long one, whose worst day comes late" with scenarios {
 test "one crab blocks the road, next to the largest counts" with scenarios {
   half = Int.max_value() / 2
   with_tool(() => check_chart([half, half + 1, 0], each(0, half, Int.max_value())))
+}
+
+const readme_chart = """
+  CRABS ON THE ROAD
+  >o< came today   >#< waited overnight   Each is 1 crab.
+
+  +in -out  forest        | road                | sea
+  Mon      >o<>o<>o<>o<>o<|            >o<>o<>o<|>o<>o< ~    ___/[][]\\>o<___
+  +15 -6   >o<>o<>o<>o<>o<|          : >o<>o<>o<|>o<>o< ~~   [=(O)=====(O)=>
+  9 left   >o<>o<>o<>o<>o<|            >o<>o<>o<|>o<>o<~   "Five minutes, tops."
+  Tue               >o<>o<|            >o<>o<>#<|>o<>o<      ___/[][]\\>#<>#<
+  +4 -6        ^^^   ^ >o<|          :    >o<>#<|>o<>o<      [=(O)=====(O)=>
+  7 left   ^   ^   ^   >o<|               >o<>#<|>o<>o< ~  "The horn is no use."
+  Wed        ^      >o<>o<|               >o<>#<|>o<>o< ~~   >o</[][]\\>#<>o<
+  +5 -6           ^^>o<>o<|          :    >o<>o<|>o<>o<~     [=(O)=====(O)=>
+  6 left    ^^^   ^   ^>o<|               >o<>o<|>o<>o<    "A peso each to go."
+  Thu       ^   ^   >o<>o<|               >o<>o<|>o<>o<      >o</[][]\\>o<>o<
+  +4 -6              ^^>o<|          :       >o<|>o<>o< ~    [=(O)=====(O)=>
+  4 left       ^^^   ^ >o<|                  >o<|>o<>o< ~~ "Not the wipers!"
+  Fri      ^   ^   ^   >o<|                     |>o<>o<~     - ___/[][]\\______
+  +1 -5      ^          ^^|          :          |>o<>o<      = [=(O)=====(O)=>
+  clear           ^^^   ^ |                     |>o< ~     "She starts!"
+
+  29 crabs arrived: 29 in the sea, 0 on the road.
+  At 6 a day, the sedan moved on 1 of 5 days.
+  Longest jam: 4 days, from Mon, when 15 crabs arrived.
+  Smallest daily pace that would have kept him moving: 15
+  """
+
+test "the chart in the README is what's printed" with scenarios {
+  with_tool(() => {
+    run = run_command("--pace 6", input: "Mon 15\nTue 4\nWed 5\nThu 4\nFri 1\n")
+    expect run == CommandResult { stdout: "{readme_chart}\n" }
+  })
 }
