@@ -43,6 +43,13 @@ test "a thousands comma is refused, and not read as two numbers" {
   expect parse(line) fails Problem.unclear_comma
 }
 
+test "a comma is unclear only between one to three digits and three more" {
+  expect parse(each("12,200", "123,200")) fails Problem.unclear_comma
+  expect days_in("1234,200") == "day 1=1234; day 2=200"
+  expect days_in("1,2000") == "day 1=1; day 2=2000"
+  expect days_in("1,20") == "day 1=1; day 2=20"
+}
+
 test "the counts may add up to the largest Int, and no more" {
   expect parse("9223372036854775806 1").total == Int.max_value()
   expect parse("9223372036854775807 1") fails Problem.too_many
