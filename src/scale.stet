@@ -22,6 +22,13 @@ pub spec fn fits(day: Day, scale: Scale) -> Bool {
     and drawn(day.crossed, scale) <= sea_room
 }
 
+// Whether some part of the strip would be too full, or the road would have no place spare.
+spec fn is_crowded(day: Day, scale: Int) -> Bool {
+  day.arrived > forest_room * scale
+    or day.yellow + day.red > (road_room - 1) * scale
+    or day.crossed > sea_room * scale
+}
+
 // The road keeps one place spare, since its yellow and red crabs are each rounded up.
 fn needed_by(day: Day) -> Scale {
   claim every scale: Scale {
@@ -37,6 +44,9 @@ fn needed_by(day: Day) -> Scale {
 pub fn choose(days: [Day]) -> Scale {
   claim every day in days { fits(day, result) }
 
+  // A huge scale would fit too, but would draw every backlog as one crab.
+  claim result == 1 or any day in days { is_crowded(day, result - 1) }
+
   days.map(day => needed_by(day)).max() else 1
 }
 
@@ -46,4 +56,9 @@ test "the fullest part of the worst day sets the scale" {
   expect choose(road.play([3, 31, 3], 9)) == 3       // the forest
   expect choose(road.play([9, 9, 9, 9, 9], 0)) == 3  // the road
   expect choose(road.play([10], 10)) == 2            // the sea
+}
+
+test "a large backlog still fills the road" {
+  days = road.play([60_000, 60_000, 60_000], 0)
+  expect choose(days) == 9000 and drawn(days[2].red, 9000) + drawn(days[2].yellow, 9000) == 21
 }
