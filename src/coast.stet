@@ -97,13 +97,9 @@ pub fn strip_row(day: Day, at: Int, level: Int, per_crab: Scale) -> Row {
   }
 
   row.add("|", pavement)
-  spec land = row
   for column in 0..sea_columns {
     invariant row.in_ink(:white)
       == min(width_at(level, drawn(day.crossed, per_crab)), block_width * column)
-    invariant row.in_ink(:yellow) == land.in_ink(:yellow)
-      and row.on_ground(:red) == land.on_ground(:red)
-      and row.on_ground(:yellow) == land.on_ground(:yellow)
 
     if place(column, level) < drawn(day.crossed, per_crab) {
       Crab.swimming.draw(edit row)

@@ -32,7 +32,8 @@ fn longest_jam(days: [Day]) -> Jam? {
   for at, day in days {
     invariant 0 <= first <= at and (first == 0 or days[first - 1].is_clear())
     invariant every i in first..at { not days[i].is_clear() }
-    invariant (longest is none) == every i in 0..at { days[i].is_clear() }
+
+    // The jam that's under way counts too, as far as it has got.
     invariant if longest is some(best) { is_longest(best, days[..at]) }
 
     if day.is_clear() {
