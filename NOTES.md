@@ -7,6 +7,8 @@
 - **When is a day drawn?** At dusk, after that day's crabs have arrived and the pace has been spent.
   So a crab can cross on the day that it arrives, and one that doesn't is yellow on that day's strip
   and red from the next. Pace that isn't used can't be saved for another day.
+- **Should the summary's sentences wrap at 80 columns?** They're left whole, so that each stays one
+  line for a script. It takes about a million days to overrun: with a pace of 19 digits, one has 83.
 
 ## Rules that must always hold
 1. Every crab that has arrived is either on the road or in the sea.
@@ -20,9 +22,10 @@
 ## Other rules
 - Counts and the pace are whole numbers from 0 up. The road starts empty, and the chart ends with
   the last count, even if crabs are still waiting. Input with no counts is refused.
-- A line that starts with a number is a run of counts, so `1 12` is two days. To start a label with
-  a number, end it with a colon, as in `1: 12`. On any other line, all but the last field is the
-  label. A day that has none is named by its position.
+- A line whose first field is a number is a run of counts, so `1 12` is two days. To start a label
+  with a number, end the label with a colon, as in `1: 12` or `5 Jan: 12`. A colon anywhere else in
+  a run is refused. On any other line, all but the last field is the label. A day that has none is
+  named by its position.
 - `1,200` is refused, since it could be one count or two. So is `90,120`, but not `90, 120`.
 - Labels are cut to 20 columns, and their control characters are replaced. The chart fits in 80
   columns while the labels and numbers on the left fit in 10.

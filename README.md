@@ -48,18 +48,46 @@ start with `#` are skipped. Color is on for a terminal, unless `NO_COLOR` is set
 file that it can't read.
 
 ## What's proved
-These hold for the numbers behind the chart, whatever the counts and the pace:
+These hold whatever the counts and the pace. `stet prove --list-claims` has their exact words.
+
+**The backlog**
 - At the end of each day, every crab that has arrived is either on the road or in the sea.
 - Each day as many cross as the pace allows, and none of that day's arrivals crosses while an older
   crab waits. Those left from earlier days are counted as red, and the others as yellow. Red crabs
   are all alike, so the program keeps no order among them.
-- The car's count of moves goes up exactly when the road is empty.
-- The suggested pace leaves the road empty every day, and no smaller pace does.
-- The scale has room for every day, and never rounds a group of crabs down to nothing.
-- A longer wait never puts the driver in a more hopeful mood.
+- No backlog overflows. A day that would take the total past the largest 64-bit integer is refused.
+
+**What's printed**
+- The last line gives a pace that leaves the road empty at every dusk, and no smaller pace does.
+  This proof runs from the counts that were read to the text that's printed.
+- If a line of input is refused, no part of the chart is printed, and the exit code is 1.
+
+**The chart's parts.** Each proof here stops at the row or the sentence that's made. Each part is
+proved to be given the right day, out of the counts that were read and at the pace that was asked
+for. Putting the parts together on the page is only tested.
+- One scale has room for every day, and it's no coarser than the worst day needs, with one place on
+  the road to spare.
+- A day's strip has as many red blocks, and as many yellow ones, as there are such crabs on the
+  road, rounded up to the scale. So even one waiting crab shows. The day's arrivals and crossings
+  are all drawn too. The proof counts colors, and doesn't say where in the strip they are.
+- The car's wheels move on to the next of three stops exactly when the road is empty.
+- The car carries a crab for each day of the jam, up to three, and never more than are waiting. As
+  many of them are red as can be, and the rest are yellow.
+- The driver says one of the remarks for his mood, and a longer wait never puts him in a more
+  hopeful one. He's cruising or freed exactly when the road is empty.
+- The summary's figures are right, letter for letter. The jam that it names is the longest, and the
+  earliest of those, with the label and the arrivals of its first day.
 
 ## What's only tested
-Reading the input, the sample, the summary's other figures, and turning the numbers into a picture:
-where the crabs and the car are drawn, their colors, and the remarks. The tests also compare the
-days with a queue that follows each crab by itself. A total that's too large for 64 bits is refused
-as it's read, and the later arithmetic is checked for overflow as it runs.
+- Reading the options and the input: which lines are refused, the line number in the message, and
+  the counts and labels that the others give. Also cutting and cleaning labels, and the sample.
+- The layout: the key, the labels and numbers on the left, where things are in a strip, the car's
+  roof, the other colors, the color codes, and the width of 80 columns.
+- How many days each of the driver's moods lasts, and that he doesn't repeat himself.
+
+The tests read whole charts back from the real `main`, colors and all, and check them against a
+count of their own. They also compare the days with a queue that follows each crab by itself.
+
+## What's checked as it runs
+Apart from the backlog's, arithmetic and indexes aren't all proved safe. A slip there would stop the
+program, and the proofs above are about runs that don't stop in that way.
