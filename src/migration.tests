@@ -38,6 +38,16 @@ test "a number that's too large for a float still starts a run" {
   expect parse("1e999 4") fails Problem.bad_count
 }
 
+test "a byte-order mark is skipped on any line, as where two files were joined" {
+  expect days_in("3\n\u{feff}8 40 9") == "day 1=3; day 2=8; day 3=40; day 4=9"
+  expect days_in("3\n\u{feff}# week 2\n4") == "day 1=3; day 2=4"
+}
+
+test "a no-break space doesn't turn a run of counts into one day's label" {
+  expect days_in("\u{a0}8 40 9") == "day 1=8; day 2=40; day 3=9"
+  expect parse("8\u{a0}40 9") fails _
+}
+
 test "a thousands comma is refused, and not read as two numbers" {
   line = each("1,200", "Mon 1,200", "Mon,1,200", "Mon:1,200", "-1,200", "90,120,100")
   expect parse(line) fails Problem.unclear_comma
