@@ -116,6 +116,36 @@ test "any mix of lines reads back, with each label on its own day" (lines: List<
   expect days_in(text) == expected.join("; ")
 }
 
+// The counts on a line, or none if it's refused.
+fn counts_on(line: Str) -> List<Count>? {
+  migration = parse(line) catch _ { return none }
+  migration.arrivals
+}
+
+table Unseen       | text: Str  | looks_like: Str {
+  no_break_space   | "\u{a0}"   | " "
+  thin_space       | "\u{2009}" | " "
+  narrow_space     | "\u{202f}" | " "
+  wide_space       | "\u{3000}" | " "
+  soft_hyphen      | "\u{ad}"   | ""
+  zero_width_space | "\u{200b}" | ""
+  direction_mark   | "\u{200e}" | ""
+  word_joiner      | "\u{2060}" | ""
+  byte_order_mark  | "\u{feff}" | ""
+}
+
+test "a line means what it looks like or is refused, whatever can't be seen in it" {
+  line = each("", "# week 2", "8 40 9", "8,40", "Mon 40", "5 Jan: 12", "3 -4 5", "Mon 1,200")
+  for unseen in Unseen.all {
+    for at in 0..=line.size {
+      counts = counts_on("{line[..at]}{unseen.text}{line[at..]}")
+      apparent = counts_on("{line[..at]}{unseen.looks_like}{line[at..]}")
+      is_at_edge = at == 0 or at == line.size
+      expect counts == apparent or (counts is none and not is_at_edge)
+    }
+  }
+}
+
 test "no line causes a panic" (line: Text) {
   _ = parse(line) catch _ { return }
 }
