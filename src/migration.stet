@@ -1,4 +1,5 @@
 // A run of daily counts, and how it's read from lines of text.
+import unicode
 import ./road { Count }
 
 // Each day's label and arrivals, in order.
@@ -15,6 +16,7 @@ pub table Problem | message: LogLine {
   not_utf8        | "it isn't UTF-8"
   bad_count       | "expected whole numbers from 0 up, as in `8 40 9`, or a label and one count, as in `Mon 40`"
   unclear_comma   | "a comma could join one number or divide two, so write `1200` or `1, 200`"
+  unseen_in_count | "a count touches an invisible character or an unusual space, so retype it"
   too_many        | "the counts add up to more than 9,223,372,036,854,775,807"
 }
 
@@ -40,18 +42,38 @@ pub fn Migration.add_line(edit self, bytes: [u8]) {
   // A line never changes the counts that came before it.
   claim (old @arrivals).is_prefix_of(@arrivals)
 
-  line = (bytes.utf8() else fail Problem.not_utf8).trim()
+  line = unicode.trim_where(bytes.utf8() else fail Problem.not_utf8, is_unseen)
   if line.is_empty() or line.starts_with("#") { return }
-  if line.words().any(has_thousands_comma) { fail Problem.unclear_comma }
 
-  fields = line.split_in(separators).filter(field => not field.is_empty())
+  // A line's looks decide what kind it is. Its counts are still read as they were written, since an
+  // unusual space, like a comma, could join one number or divide two.
+  looks = as_seen(line)
+  if looks.words().any(has_thousands_comma) { fail Problem.unclear_comma }
+
+  fields = fields_in(line)
   last = fields.last() else fail Problem.bad_count
-  if is_run(fields) {
+  if is_run(fields_in(looks)) {
     for field in fields { @add_day("", parse_count(field)) }
   } else {
     label = line.strip_suffix(last) else fail Problem.bad_count
     @add_day(label.trim_chars(ascii_set(" \t,:")), parse_count(last))
   }
+}
+
+fn is_unseen(c: Char) -> Bool { c.is_space() or unicode.is_default_ignorable(c) }
+
+// Makes every space a plain one, and leaves out what's invisible.
+fn as_seen(line: Str) -> Text {
+  var result = ""
+  for c in line.chars {
+    if c.is_space() { result.push(' ') } else if not is_unseen(c) { result.push_char(c) }
+  }
+
+  result
+}
+
+fn fields_in(line: Str) -> List<Str> {
+  line.split_in(separators).filter(field => not field.is_empty())
 }
 
 // A line that starts with any kind of number is a run, so that a slip such as `3 -4 5` is refused,
@@ -84,6 +106,7 @@ fn is_digits(text: Str) -> Bool {
 }
 
 fn parse_count(field: Str) -> Count {
+  if field.chars.any(is_unseen) { fail Problem.unseen_in_count }
   if not is_digits(field) { fail Problem.bad_count }
   Count.of(field.to_int() else fail Problem.too_many) else panic("digits have no sign")
 }

@@ -45,7 +45,12 @@ test "a byte-order mark is skipped on any line, as where two files were joined" 
 
 test "a no-break space doesn't turn a run of counts into one day's label" {
   expect days_in("\u{a0}8 40 9") == "day 1=8; day 2=40; day 3=9"
-  expect parse("8\u{a0}40 9") fails _
+  expect parse("8\u{a0}40 9") fails Problem.unseen_in_count
+}
+
+test "a no-break space may be in a label, but doesn't split a count in two" {
+  expect days_in("Jan\u{a0}5 40") == "Jan\u{a0}5=40"
+  expect parse(each("1\u{a0}200", "Mon 1\u{202f}200")) fails Problem.unseen_in_count
 }
 
 test "a thousands comma is refused, and not read as two numbers" {
