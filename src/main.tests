@@ -32,6 +32,13 @@ test "bad input is refused, and nothing is drawn" with scenarios {
   })
 }
 
+test "a file whose lines end in a bare CR isn't charted as one day" with scenarios {
+  with_tool(() => {
+    run = run_command("-p 7", input: "Mon,3\rTue,40\rWed,5\r")
+    expect run.exit_code == 1 and run.stdout == "" and run.stderr.starts_with("crabs: line 1: ")
+  })
+}
+
 test "the first bad line is named, wherever it is and whatever is wrong" with scenarios {
   with_tool(() => {
     bad: [List<u8>; 4] = [
