@@ -121,9 +121,9 @@ test "any mix of lines reads back, with each label on its own day" (lines: List<
   expect days_in(text) == expected.join("; ")
 }
 
-// The counts on a line, or none if it's refused.
-fn counts_on(line: Str) -> List<Count>? {
-  migration = parse(line) catch _ { return none }
+// The counts in a text, or none if it's refused.
+fn counts_in(text: Str) -> List<Count>? {
+  migration = parse(text) catch _ { return none }
   migration.arrivals
 }
 
@@ -143,12 +143,20 @@ test "a line means what it looks like or is refused, whatever can't be seen in i
   line = each("", "# week 2", "8 40 9", "8,40", "Mon 40", "5 Jan: 12", "3 -4 5", "Mon 1,200")
   for unseen in Unseen.all {
     for at in 0..=line.size {
-      counts = counts_on("{line[..at]}{unseen.text}{line[at..]}")
-      apparent = counts_on("{line[..at]}{unseen.looks_like}{line[at..]}")
+      counts = counts_in("{line[..at]}{unseen.text}{line[at..]}")
+      apparent = counts_in("{line[..at]}{unseen.looks_like}{line[at..]}")
       is_at_edge = at == 0 or at == line.size
       expect counts == apparent or (counts is none and not is_at_edge)
     }
   }
+}
+
+test "whatever ends a line, the day on the next one is read or the input is refused" {
+  first = each("Mon 3", "8 3", "5 Jan: 3", "# orders")
+  second = each("Tue 40", "40")
+  ending = each("\r\n", "\r\r\n", "\n\r", "\r", "\u{b}", "\u{c}", "\u{85}", "\u{2028}", "\u{2029}")
+  counts = counts_in("{first}{ending}{second}{ending}")
+  expect counts == counts_in("{first}\n{second}") or (counts is none and not ending.has('\n'))
 }
 
 test "no line causes a panic" (line: Text) {
