@@ -27,8 +27,9 @@
   a run is refused. On any other line, all but the last field is the label. A day that has none is
   named by its position.
 - `1,200` is refused, since it could be one count or two. So is `90,120`, but not `90, 120`.
+- Lines end with LF or CR LF. Any other line break inside one is refused, even in a comment.
 - Unusual spaces and invisible characters, such as a byte-order mark, are skipped at either end of a
-  line, and kept in a label. Anywhere else they're refused.
+  line, and allowed in a label or a comment. Anywhere else they're refused.
 - Labels are cut to 20 columns, and their control characters are replaced. The chart fits in 80
   columns while the labels and numbers on the left fit in 10.
 - One scale serves the whole chart, and each group of crabs is rounded up to it. The forest shows all

@@ -34,8 +34,10 @@ test "bad input is refused, and nothing is drawn" with scenarios {
 
 test "a file whose lines end in a bare CR isn't charted as one day" with scenarios {
   with_tool(() => {
-    run = run_command("-p 7", input: "Mon,3\rTue,40\rWed,5\r")
-    expect run.exit_code == 1 and run.stdout == "" and run.stderr.starts_with("crabs: line 1: ")
+    expect run_command("-p 7", input: "Mon,3\rTue,40\rWed,5\r") == CommandResult {
+      exit_code: 1,
+      stderr: "crabs: line 1: {migration.Problem.odd_line_ending.message}\n",
+    }
   })
 }
 

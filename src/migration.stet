@@ -14,6 +14,7 @@ pub type Migration {
 
 pub table Problem | message: LogLine {
   not_utf8        | "it isn't UTF-8"
+  odd_line_ending | "it has a line break other than LF or CR LF, so save the file with one of those"
   bad_count       | "expected whole numbers from 0 up, as in `8 40 9`, or a label and one count, as in `Mon 40`"
   unclear_comma   | "a comma could join one number or divide two, so write `1200` or `1, 200`"
   unseen_in_count | "a count touches an invisible character or an unusual space, so retype it"
@@ -43,6 +44,7 @@ pub fn Migration.add_line(edit self, bytes: [u8]) {
   claim (old @arrivals).is_prefix_of(@arrivals)
 
   line = unicode.trim_where(bytes.utf8() else fail Problem.not_utf8, is_unseen)
+  if line.chars.any(is_line_break) { fail Problem.odd_line_ending }
   if line.is_empty() or line.starts_with("#") { return }
 
   // A line's looks decide what kind it is. Its counts are still read as they were written, since an
@@ -59,6 +61,8 @@ pub fn Migration.add_line(edit self, bytes: [u8]) {
     @add_day(label.trim_chars(ascii_set(" \t,:")), parse_count(last))
   }
 }
+
+fn is_line_break(c: Char) -> Bool { c is '\n'..='\r' | '\u{85}' | '\u{2028}' | '\u{2029}' }
 
 fn is_unseen(c: Char) -> Bool { c.is_space() or unicode.is_default_ignorable(c) }
 
