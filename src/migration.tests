@@ -33,6 +33,16 @@ test "a stray colon doesn't turn a run of counts into one day's label" {
   expect parse(each("8 40: 9 7", "8 40 9:")) fails Problem.bad_count
 }
 
+test "counts after a label's colon aren't taken for more of the label" {
+  expect parse(each("orders: 8 40 9 7", "1: 12 14", "Mon: 3, Tue: 40, Wed: 5")) fails _
+}
+
+test "a run with semicolons isn't taken for a label" { expect parse("8; 40; 9") fails _ }
+
+test "a number in a remark isn't taken for the day's count" {
+  expect parse("Mon 40 # outage, ticket 4521") fails _
+}
+
 test "a number that's too large for a float still starts a run" {
   expect parse("{"9".repeat(400)} 4") fails Problem.too_many
   expect parse("1e999 4") fails Problem.bad_count
