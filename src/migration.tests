@@ -169,6 +169,31 @@ test "whatever ends a line, the day on the next one is read or the input is refu
   expect counts == counts_in("{first}\n{second}") or (counts is none and not ending.has('\n'))
 }
 
+type Run = List<u16> where 2 <= it.size <= 6
+
+test "a run is read whole or refused, whatever heads it or divides it" (run: Run) {
+  for heading in ["", "orders: ", "Week 1: ", "2027: ", "5 Jan : "] {
+    for mark in " ,;:|/+-.#)".chars {
+      // `8: 40` is how a day called 8 is written.
+      if heading == "" and mark == ':' and run.size == 2 { continue }
+
+      for gap in ["{mark} ", " {mark} "] {
+        counts = counts_in(heading + run.map(count => "{count}").join(gap))
+        expect counts is none or counts == run.map(count => Count(count))
+      }
+    }
+  }
+}
+
+test "a remark after a count is never counted" (count: u16, other: u16) {
+  for label in Label.all {
+    for remark in [" # ", "# ", " #", " # was ", " orders # ticket: "] {
+      counts = counts_in("{label.written} {count}{remark}{other}")
+      expect counts is none or counts == [Count(count)]
+    }
+  }
+}
+
 test "no line causes a panic" (line: Text) {
   _ = parse(line) catch _ { return }
 }
