@@ -22,10 +22,12 @@
 ## Other rules
 - Counts and the pace are whole numbers from 0 up. The road starts empty, and the chart ends with
   the last count, even if crabs are still waiting. Input with no counts is refused.
-- A line whose first field is a number is a run of counts, so `1 12` is two days. To start a label
-  with a number, end the label with a colon, as in `1: 12` or `5 Jan: 12`. A colon anywhere else in
-  a run is refused. On any other line, all but the last field is the label. A day that has none is
-  named by its position.
+- A line whose first field is a number, even with punctuation after it, is a run of counts. So `1 12`
+  is two days, and `8; 40; 9` is refused. To start a label with a number, end the label with a colon,
+  as in `1: 12` or `5 Jan: 12`. On any other line, all but the last field is the label. A day that
+  has none is named by its position.
+- A number after a colon and a space has to be the last thing on its line, so `orders: 8 40` is
+  refused. So is a `#` anywhere after a digit, as in `Mon 40 # was 12`.
 - `1,200` is refused, since it could be one count or two. So is `90,120`, but not `90, 120`.
 - Lines end with LF or CR LF. Any other line break inside one is refused, even in a comment.
 - Unusual spaces and invisible characters, such as a byte-order mark, are skipped at either end of a

@@ -17,6 +17,7 @@ pub table Problem | message: LogLine {
   odd_line_ending | "it has a line break other than LF or CR LF, so save the file with one of those"
   bad_count       | "expected whole numbers from 0 up, as in `8 40 9`, or a label and one count, as in `Mon 40`"
   unclear_comma   | "a comma could join one number or divide two, so write `1200` or `1, 200`"
+  late_comment    | "a # after a number could start a comment, so put that on a line of its own"
   unseen_in_count | "a count touches an invisible character or an unusual space, so retype it"
   too_many        | "the counts add up to more than 9,223,372,036,854,775,807"
 }
@@ -51,10 +52,14 @@ pub fn Migration.add_line(edit self, bytes: [u8]) {
   // unusual space, like a comma, could join one number or divide two.
   looks = as_seen(line)
   if looks.words().any(has_thousands_comma) { fail Problem.unclear_comma }
+  if has_late_comment(looks) { fail Problem.late_comment }
+
+  seen_fields = fields_in(looks)
+  if has_early_count(seen_fields) { fail Problem.bad_count }
 
   fields = fields_in(line)
   last = fields.last() else fail Problem.bad_count
-  if is_run(fields_in(looks)) {
+  if is_run(seen_fields) {
     for field in fields { @add_day("", parse_count(field)) }
   } else {
     label = line.strip_suffix(last) else fail Problem.bad_count
@@ -87,9 +92,24 @@ fn is_run(fields: [Str]) -> Bool {
   fields.first() is some(first) and is_number(first) and not has_colon_before_count
 }
 
+// A number after a colon is a count, so nothing may follow it, as it does in `orders: 8 40`.
+fn has_early_count(fields: [Str]) -> Bool {
+  for at in 1..fields.size - 1 {
+    if fields[at - 1].ends_with(":") and is_number(fields[at]) { return true }
+  }
+
+  false
+}
+
+// Punctuation may follow it, as in `8; 40; 9`.
 fn is_number(field: Str) -> Bool {
-  _ = field.parse_float() catch e { return e is :too_large }
+  (number, _) = unicode.split_suffix_where(field, unicode.is_punctuation_or_symbol)
+  _ = number.parse_float() catch e { return e is :too_large }
   true
+}
+
+fn has_late_comment(line: Str) -> Bool {
+  line.cut_last('#') is (before, some(_)) and before.find_in(digits) is not none
 }
 
 // Whether a word has a part like 1,200 or Mon:1,200. A date, as in 2027-01-04,120, isn't one.

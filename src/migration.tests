@@ -34,13 +34,22 @@ test "a stray colon doesn't turn a run of counts into one day's label" {
 }
 
 test "counts after a label's colon aren't taken for more of the label" {
-  expect parse(each("orders: 8 40 9 7", "1: 12 14", "Mon: 3, Tue: 40, Wed: 5")) fails _
+  expect parse(
+    each("orders: 8 40 9 7", "1: 12 14", "Mon: 3, Tue: 40, Wed: 5")
+  ) fails Problem.bad_count
 }
 
-test "a run with semicolons isn't taken for a label" { expect parse("8; 40; 9") fails _ }
+test "a run with semicolons isn't taken for a label" {
+  expect parse("8; 40; 9") fails Problem.bad_count
+}
 
 test "a number in a remark isn't taken for the day's count" {
-  expect parse("Mon 40 # outage, ticket 4521") fails _
+  expect parse("Mon 40 # outage, ticket 4521") fails Problem.late_comment
+}
+
+test "a label may still have a colon or a # in it" {
+  expect days_in("Orders: Jan 5 40\nMon: 09:00 3\nBatch #5 7\n1) Mon: 2")
+    == "Orders: Jan 5=40; Mon: 09:00=3; Batch #5=7; 1) Mon=2"
 }
 
 test "a number that's too large for a float still starts a run" {
