@@ -44,6 +44,9 @@ pub fn Migration.add_line(edit self, bytes: [u8]) {
   // A line never changes the counts that came before it.
   claim (old @arrivals).is_prefix_of(@arrivals)
 
+  // A day that doesn't fit is never just left out.
+  claim if Migration.add_day failed _ { fails }
+
   line = unicode.trim_where(bytes.utf8() else fail Problem.not_utf8, is_unseen)
   if line.chars.any(is_line_break) { fail Problem.odd_line_ending }
   if line.is_empty() or line.starts_with("#") { return }
