@@ -7,6 +7,14 @@
 - **When is a day drawn?** At dusk, after that day's crabs have arrived and the pace has been spent.
   So a crab can cross on the day that it arrives, and one that doesn't is yellow on that day's strip
   and red from the next. Pace that isn't used can't be saved for another day.
+- **Should a label that has a number in it need a closing colon?** It doesn't, so that `Jan 5 7`
+  works. But then `Mon 3 4`, `Mon 3 Tue 40`, `Mon,40,12` and `Mon 1 200` are each one day with only
+  the last count, and `Jan 5` with its count left out is 5 crabs. Only the chart's labels show it.
+  Asking for the colon would refuse all but the last of those, and `Jan 5 7` and `Jan 5,7` too.
+- **Is an empty cell a day?** It's skipped, so `8,,9` is two days, and the road loses a day in which
+  to clear. It could be a day of 0, or be refused.
+- **Can a row start with a bare number as its label?** It can't, so `20270104,40` is two days, the
+  first with 20 million crabs. A spreadsheet with such dates, or with row numbers, is charted wrongly.
 - **Should the summary's sentences wrap at 80 columns?** They're left whole, so that each stays one
   line for a script. It takes about a million days to overrun: with a pace of 19 digits, one has 83.
 

@@ -42,10 +42,12 @@ Smallest daily pace that would have kept him moving: 15
 ```
 
 The counts come from standard input, or from a file that you name. A line has either a run of counts
-(`8 40 9`) or one day's label and count (`Mon 40` or `2027-01-04,40`). Blank lines and lines that
-start with `#` are skipped. Color is on for a terminal, unless `NO_COLOR` is set, and `--color on` or
-`--color off` overrides that. It exits with 1 for bad counts, and with 2 for a wrong option or a
-file that it can't read.
+(`8 40 9`) or one day's label and count (`Mon 40` or `2027-01-04,40`). A labeled line is always one
+day, so `Mon 3 4` is 4 crabs on "Mon 3". Blank lines and lines that start with `#` are skipped.
+
+Color is on for a terminal, unless `NO_COLOR` is set, and `--color on` or `--color off` overrides
+that. It exits with 1 for bad counts, with 2 for a wrong option or a file that it can't read, and
+with 101 if the chart can't be written.
 
 ## What's proved
 These hold whatever the counts and the pace. `stet prove --list-claims` has their exact words.
@@ -55,7 +57,8 @@ These hold whatever the counts and the pace. `stet prove --list-claims` has thei
 - Each day as many cross as the pace allows, and none of that day's arrivals crosses while an older
   crab waits. Those left from earlier days are counted as red, and the others as yellow. Red crabs
   are all alike, so the program keeps no order among them.
-- No backlog overflows. A day that would take the total past the largest 64-bit integer is refused.
+- No backlog overflows. A day that would take the total past the largest 64-bit integer is refused,
+  and so is its line.
 
 **What's printed**
 - The last line gives a pace that leaves the road empty at every dusk, and no smaller pace does.
@@ -83,7 +86,8 @@ for. Putting the parts together on the page is only tested.
   the counts and labels that the others give. Also cutting and cleaning labels, and the sample.
 - The layout: the key, the labels and numbers on the left, where things are in a strip, the car's
   roof, the other colors, the color codes, and the width of 80 columns.
-- How many days each of the driver's moods lasts, and that he doesn't repeat himself.
+- How many days each of the driver's moods lasts, and that he uses all of a mood's remarks
+  before he repeats one.
 
 The tests read whole charts back from the real `main`, colors and all, and check them against a
 count of their own. They also compare the days with a queue that follows each crab by itself.
