@@ -61,6 +61,20 @@ test "the first bad line is named, wherever it is and whatever is wrong" with sc
   })
 }
 
+// Expects exit code 1, no chart, and a message that names the line and has the advice.
+fn check_refused(input: Str, line: Int, advice: Str) {
+  run = run_command("--pace 12", input: input)
+  expect run.exit_code == 1 and run.stdout == ""
+  expect run.stderr.starts_with("crabs: line {line}: ") and run.stderr.contains(advice)
+}
+
+test "counts don't vanish into a label" with scenarios {
+  with_tool(() => {
+    check_refused(each("Mon 3 Tue 40 Wed 9\n", "Mon 1 200\n", "Jan 5 7\n"), 1, "`Jan 5: 7`")
+    check_refused("2027-01-03,7\n2027-01-04,40,12\n", 2, "`Jan 5: 7`")
+  })
+}
+
 test "the pace has to be a whole number from 0 up" with scenarios {
   with_tool(() => {
     run = run_command(each("week", "week -p -1", "week -p 2.5"))
