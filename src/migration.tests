@@ -194,6 +194,49 @@ test "a run is read whole or refused, whatever heads it or divides it" (run: Run
   }
 }
 
+table Word   | text: Str    | is_number: Bool {
+  name       | "Tue"        | false
+  quarter    | "Q1"         | false
+  ordinal    | "5th"        | false
+  date       | "2027-01-04" | false
+  time       | "09:00"      | false
+  dash       | "-"          | false
+  whole      | "40"         | true
+  negative   | "-3"         | true
+  fraction   | "2.5"        | true
+  punctuated | "12;"        | true
+}
+
+table Divider | text: Str | commas: Int | tabs: Int {
+  space       | " "       | 0           | 0
+  comma       | ","       | 1           | 0
+  loose_comma | " , "     | 1           | 0
+  two_commas  | ",,"      | 2           | 0
+  tab         | "\t"      | 0           | 1
+  two_tabs    | "\t\t"    | 0           | 2
+  both        | ",\t"     | 1           | 1
+}
+
+type Words = List<(Divider, Word)> where it.size <= 4
+
+test "a number is left uncounted only in a label that's closed off" (words: Words) {
+  label = "Mon" + words.map(((divider, word)) => "{divider.text}{word.text}").join("")
+  has_number = words.any(((_, word)) => word.is_number)
+  commas = words.sum(((divider, _)) => divider.commas)
+  tabs = words.sum(((divider, _)) => divider.tabs)
+  for last in Divider.all {
+    for colon in [":", " :"] { expect days_in("{label}{colon}{last.text}7") == "{label}=7" }
+
+    line = "{label}{last.text}7"
+    is_two_columns = (commas == 0 and last.commas == 1) or (tabs == 0 and last.tabs == 1)
+    if has_number and not is_two_columns {
+      expect counts_in(line) is none
+    } else {
+      expect days_in(line) == "{label}=7"
+    }
+  }
+}
+
 test "a remark after a count is never counted" (count: u16, other: u16) {
   for label in Label.all {
     for remark in [" # ", "# ", " #", " # was ", " orders # ticket: "] {
