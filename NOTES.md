@@ -1,10 +1,6 @@
 # Notes
 
 ## Open questions about the spec
-- **Should a label that has a number in it need a closing colon?** It doesn't, so that `Jan 5 7`
-  works. But then `Mon 3 4`, `Mon 3 Tue 40`, `Mon,40,12` and `Mon 1 200` are each one day with only
-  the last count, and `Jan 5` with its count left out is 5 crabs. Only the chart's labels show it.
-  Asking for the colon would refuse all but the last of those, and `Jan 5 7` and `Jan 5,7` too.
 - **Is an empty cell a day?** It's skipped, so `8,,9` is two days, and the road loses a day in which
   to clear. It could be a day of 0, or be refused.
 - **Can a row start with a bare number as its label?** It can't, so `20270104,40` is two days, the
@@ -19,6 +15,8 @@
    smaller one would.
 6. The picture never hides a backlog: even one waiting crab shows, and the worst day fits.
 7. A line that can't be read is refused by its number, and no chart is drawn from the rest.
+8. When a chart is drawn, every field that's a number was counted, unless it's in a comment or in a
+   label that I closed off.
 
 ## Other rules
 - Counts and the pace are whole numbers from 0 up. The road starts empty, and the chart ends with
@@ -29,6 +27,9 @@
   is two days, and `8; 40; 9` is refused. To start a label with a number, end the label with a colon,
   as in `1: 12` or `5 Jan: 12`. On any other line, all but the last field is the label. A day that
   has none is named by its position.
+- Whatever closes a label has to come just before the count, so `Mon,3 40` and `Orders: Jan 5 40` are
+  refused. A number in a label may have a sign or a fraction, as in `Mon -3 4`, and any kind of space
+  sets it apart.
 - A number after a colon and a space has to be the last thing on its line, so `orders: 8 40` is
   refused. So is a `#` anywhere after a digit, as in `Mon 40 # was 12`.
 - `1,200` is refused, since it could be one count or two. So is `90,120`, but not `90, 120`.

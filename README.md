@@ -42,8 +42,16 @@ Smallest daily pace that would have kept him moving: 15
 ```
 
 The counts come from standard input, or from a file that you name. A line has either a run of counts
-(`8 40 9`) or one day's label and count (`Mon 40` or `2027-01-04,40`). A labeled line is always one
-day, so `Mon 3 4` is 4 crabs on "Mon 3". Blank lines and lines that start with `#` are skipped.
+(`8 40 9`) or one day's label and count (`Mon 40` or `2027-01-04,40`). Blank lines and lines that
+start with `#` are skipped.
+
+Input that could mean other counts than you gave is refused, with the line's number and no chart:
+- **A label with a number in it has to be closed off from its count,** by a colon, or by the line's
+  only comma or only tab. So write `Jan 5: 7` or `Jan 5,7`. `Jan 5 7`, `Mon 3 Tue 40` and
+  `2027-01-04,40,12` are refused. Digits inside a longer field, as in `Q1 7` or `2027-01-04 40`, need
+  no closing.
+
+That can't catch every slip: `Jan 5` with its count left out is still 5 crabs.
 
 Color is on for a terminal, unless `NO_COLOR` is set, and `--color on` or `--color off` overrides
 that. It exits with 1 for bad counts, with 2 for a wrong option or a file that it can't read, and

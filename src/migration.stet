@@ -18,11 +18,13 @@ pub table Problem | message: LogLine {
   bad_count       | "expected whole numbers from 0 up, as in `8 40 9`, or a label and one count, as in `Mon 40`"
   unclear_comma   | "a comma could join one number or divide two, so write `1200` or `1, 200`"
   late_comment    | "a # after a number could start a comment, so put that on a line of its own"
+  open_label      | "a number in the label could be a count, so end the label with a colon, as in `Jan 5: 7`, or give each count its own line"
   unseen_in_count | "a count touches an invisible character or an unusual space, so retype it"
   too_many        | "the counts add up to more than 9,223,372,036,854,775,807"
 }
 
 const separators = ascii_set(" \t,")
+const label_edges = ascii_set(" \t,:")
 const digits = ascii_set("0123456789")
 
 pub fn Migration.new() -> Migration { Migration {} }
@@ -66,7 +68,12 @@ pub fn Migration.add_line(edit self, bytes: [u8]) {
     for field in fields { @add_day("", parse_count(field)) }
   } else {
     label = line.strip_suffix(last) else fail Problem.bad_count
-    @add_day(label.trim_chars(ascii_set(" \t,:")), parse_count(last))
+    count = parse_count(last)
+    if not has_closed_label(looks) and seen_fields[..seen_fields.size - 1].any(is_number) {
+      fail Problem.open_label
+    }
+
+    @add_day(label.trim_chars(label_edges), count)
   }
 }
 
@@ -74,11 +81,15 @@ fn is_line_break(c: Char) -> Bool { c is '\n'..='\r' | '\u{85}' | '\u{2028}' | '
 
 fn is_unseen(c: Char) -> Bool { c.is_space() or unicode.is_default_ignorable(c) }
 
-// Makes every space a plain one, and leaves out what's invisible.
+// Makes every space but a tab a plain one, and leaves out what's invisible.
 fn as_seen(line: Str) -> Text {
   var result = ""
   for c in line.chars {
-    if c.is_space() { result.push(' ') } else if not is_unseen(c) { result.push_char(c) }
+    if c == '\t' or not is_unseen(c) {
+      result.push_char(c)
+    } else if c.is_space() {
+      result.push(' ')
+    }
   }
 
   result
@@ -93,6 +104,13 @@ fn fields_in(line: Str) -> List<Str> {
 fn is_run(fields: [Str]) -> Bool {
   has_colon_before_count = fields.get(fields.size - 2)?.ends_with(":") == true
   fields.first() is some(first) and is_number(first) and not has_colon_before_count
+}
+
+// Whether a colon, or the line's only comma or only tab, comes between its label and its count.
+fn has_closed_label(line: Str) -> Bool {
+  before_count = line.trim_end_chars(digits)
+  gap = before_count[before_count.trim_end_chars(label_edges).size..]
+  gap.has(':') or [",", "\t"].any(mark => gap.contains(mark) and line.count(mark) == 1)
 }
 
 // A number after a colon is a count, so nothing may follow it, as it does in `orders: 8 40`.

@@ -48,8 +48,18 @@ test "a number in a remark isn't taken for the day's count" {
 }
 
 test "a label may still have a colon or a # in it" {
-  expect days_in("Orders: Jan 5 40\nMon: 09:00 3\nBatch #5 7\n1) Mon: 2")
+  expect days_in("Orders: Jan 5: 40\nMon: 09:00 3\nBatch #5 7\n1) Mon: 2")
     == "Orders: Jan 5=40; Mon: 09:00=3; Batch #5=7; 1) Mon=2"
+}
+
+test "a colon, comma or tab closes a label only if it comes just before the count" {
+  expect parse(
+    each("Orders: Jan 5 40", "Mon 3: Tue 40", "Mon,3 40", "Mon\t3 40")
+  ) fails Problem.open_label
+}
+
+test "a tab at either end of a line doesn't count as a second one" {
+  expect days_in("\tWeek 1\t40\t") == "Week 1=40"
 }
 
 test "a number that's too large for a float still starts a run" {
@@ -68,7 +78,8 @@ test "a no-break space doesn't turn a run of counts into one day's label" {
 }
 
 test "a no-break space may be in a label, but doesn't split a count in two" {
-  expect days_in("Jan\u{a0}5 40") == "Jan\u{a0}5=40"
+  expect days_in("Jan\u{a0}5: 40") == "Jan\u{a0}5=40"
+  expect parse("Jan\u{a0}5 40") fails Problem.open_label
   expect parse(each("1\u{a0}200", "Mon 1\u{202f}200")) fails Problem.unseen_in_count
 }
 
@@ -129,7 +140,8 @@ test "any mix of lines reads back, with each label on its own day" (lines: List<
         expected.push("day {expected.size + 1}={count}")
       }
       :labeled(label, gap, count) => {
-        text.add("{label.written}{gap.text}{count}")
+        closing = if label is :two_words and gap is :space { ":" } else { "" }
+        text.add("{label.written}{closing}{gap.text}{count}")
         expected.push("{label.shown}={count}")
       }
     }
@@ -159,7 +171,18 @@ table Unseen       | text: Str  | looks_like: Str {
 }
 
 test "a line means what it looks like or is refused, whatever can't be seen in it" {
-  line = each("", "# week 2", "8 40 9", "8,40", "Mon 40", "5 Jan: 12", "3 -4 5", "Mon 1,200")
+  line = each(
+    "",
+    "# week 2",
+    "8 40 9",
+    "8,40",
+    "Mon 40",
+    "5 Jan: 12",
+    "3 -4 5",
+    "Mon 1,200",
+    "Mon 3 40",
+    "Week 1\t40",
+  )
   for unseen in Unseen.all {
     for at in 0..=line.size {
       counts = counts_in("{line[..at]}{unseen.text}{line[at..]}")
