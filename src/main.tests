@@ -75,6 +75,13 @@ test "counts don't vanish into a label" with scenarios {
   })
 }
 
+test "row numbers and dates aren't charted as crabs" with scenarios {
+  with_tool(() => {
+    check_refused("# day, orders\n\n1,40\n2,9\n3,7\n", 3, "`1: 40`")
+    check_refused("20270104\t40\n20270105 9\n", 1, "one count to a line")
+  })
+}
+
 test "the pace has to be a whole number from 0 up" with scenarios {
   with_tool(() => {
     run = run_command(each("week", "week -p -1", "week -p 2.5"))
