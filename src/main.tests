@@ -82,6 +82,49 @@ test "row numbers and dates aren't charted as crabs" with scenarios {
   })
 }
 
+table InputLine | text: Str    | counts: Int | is_pair: Bool {
+  blank         | " "          | 0           | false
+  comment       | "# 1,40"     | 0           | false
+  comma_pair    | "1,40"       | 2           | true
+  tab_pair      | "2\t9"       | 2           | true
+  space_pair    | "20270104 7" | 2           | true
+  padded_pair   | ", 0, 0,"    | 2           | true
+  single        | "5"          | 1           | false
+  triple        | "8 40 9"     | 3           | false
+  four          | "1 2 3 4"    | 4           | false
+  labeled       | "Mon,40"     | 1           | false
+  numbered      | "1: 40"      | 1           | false
+}
+
+fn check_columns(lines: [InputLine]) {
+  input = lines.map(line => "{line.text}\n").join("")
+  first = lines.find_where(line => line.counts > 0) else return
+  counted = lines.filter(line => line.counts > 0)
+  if counted.size >= 2 and counted.all(line => line.is_pair) {
+    check_refused(input, first + 1, "`1: 40`")
+  } else {
+    run = run_command("--pace 12", input: input)
+    expect run.exit_code == 0 and run.stdout.contains(" of {lines.sum(line => line.counts)} day")
+  }
+
+  // Any other fault is reported instead.
+  check_refused("{input}3,x\n", lines.size + 1, "expected whole numbers")
+}
+
+type InputLines = List<InputLine> where it.size <= 6
+
+test "two columns of numbers are refused, and any other mix is charted whole" (lines: InputLines)
+    with scenarios {
+  with_tool(() => {
+    check_columns(lines)
+
+    // A drawn mix seldom has only pairs, or just one other line among them.
+    pairs = lines.filter(line => line.is_pair or line.counts == 0)
+    check_columns(pairs)
+    for line in lines { check_columns(pairs + [line] + pairs) }
+  })
+}
+
 test "the pace has to be a whole number from 0 up" with scenarios {
   with_tool(() => {
     run = run_command(each("week", "week -p -1", "week -p 2.5"))
