@@ -3,8 +3,6 @@
 ## Open questions about the spec
 - **Is an empty cell a day?** It's skipped, so `8,,9` is two days, and the road loses a day in which
   to clear. It could be a day of 0, or be refused.
-- **Can a row start with a bare number as its label?** It can't, so `20270104,40` is two days, the
-  first with 20 million crabs. A spreadsheet with such dates, or with row numbers, is charted wrongly.
 
 ## Rules that must always hold
 1. Every crab that has arrived is either on the road or in the sea.
@@ -23,15 +21,16 @@
   the last count, even if crabs are still waiting. Input with no counts is refused.
 - A day is drawn at dusk, after its crabs have arrived and the pace has been spent, so a crab can
   cross on the day that it arrives. Pace that isn't used isn't saved for another day.
-- A line whose first field is a number, even with punctuation after it, is a run of counts. So `1 12`
-  is two days, and `8; 40; 9` is refused. To start a label with a number, end the label with a colon,
-  as in `1: 12` or `5 Jan: 12`. On any other line, all but the last field is the label. A day that
-  has none is named by its position.
+- A line whose first field is a number, even with punctuation after it, is a run of counts. So a lone
+  `1 12` is two days, and `8; 40; 9` is refused. On any other line, all but the last field is the
+  label. A day that has none is named by its position.
 - Whatever closes a label has to come just before the count, so `Mon,3 40` and `Orders: Jan 5 40` are
   refused. A number in a label may have a sign or a fraction, as in `Mon -3 4`, and any kind of space
   sets it apart.
 - A number after a colon and a space has to be the last thing on its line, so `orders: 8 40` is
   refused. So is a `#` anywhere after a digit, as in `Mon 40 # was 12`.
+- Input that's refused for having two counts on every line is named by the first of those lines. If
+  any line is refused for another reason, that's reported instead.
 - `1,200` is refused, since it could be one count or two. So is `90,120`, but not `90, 120`.
 - Lines end with LF or CR LF. Any other line break inside one is refused, even in a comment.
 - Unusual spaces and invisible characters, such as a byte-order mark, are skipped at either end of a

@@ -49,9 +49,12 @@ Input that could mean other counts than you gave is refused, with the line's num
 - **A label with a number in it has to be closed off from its count,** by a colon, or by the line's
   only comma or only tab. So write `Jan 5: 7` or `Jan 5,7`. `Jan 5 7`, `Mon 3 Tue 40` and
   `2027-01-04,40,12` are refused. Digits inside a longer field, as in `Q1 7` or `2027-01-04 40`, need
-  no closing.
+  no closing. A label that starts with a number needs the colon, as in `5 Jan: 7`.
+- **Two or more lines of counts can't all be runs of exactly two,** since rows such as `1,40` and
+  `2,9` could be row numbers and counts. Write `1: 40` for a label, or else one count to a line.
 
-That can't catch every slip: `Jan 5` with its count left out is still 5 crabs.
+That can't catch every slip: `Jan 5` with its count left out is still 5 crabs, and a lone
+`20270104,40` is still two days.
 
 Color is on for a terminal, unless `NO_COLOR` is set, and `--color on` or `--color off` overrides
 that. It exits with 1 for bad counts, with 2 for a wrong option or a file that it can't read, and

@@ -37,13 +37,22 @@ type BadLine { number: Int, problem: migration.Problem }
 type NoCounts {}
 
 fn read_migration(path: Path?) -> Migration {
-  var result = Migration(), number = 0
+  var result = Migration(), number = 0, first_with_counts = 0, has_only_pairs = true
   io.reader_or_stdin(path).each_line(line => {
     number += 1
+    days_before = result.arrivals.size
+    if days_before == 0 { first_with_counts = number }
     result.add_line(line) catch problem { fail BadLine { number, problem } }
+    if result.arrivals.size - days_before is not 0 | 2 { has_only_pairs = false }
   })
 
   if result.arrivals.is_empty() { fail NoCounts {} }
+
+  // Several lines that each have two counts could be a spreadsheet's row numbers and counts.
+  if has_only_pairs and result.arrivals.size > 2 {
+    fail BadLine { number: first_with_counts, problem: :two_columns }
+  }
+
   result
 }
 

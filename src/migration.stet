@@ -19,6 +19,7 @@ pub table Problem | message: LogLine {
   unclear_comma   | "a comma could join one number or divide two, so write `1200` or `1, 200`"
   late_comment    | "a # after a number could start a comment, so put that on a line of its own"
   open_label      | "a number in the label could be a count, so end the label with a colon, as in `Jan 5: 7`, or give each count its own line"
+  two_columns     | "every line has two numbers, so write `1: 40` if the first is a label, or else one count to a line"
   unseen_in_count | "a count touches an invisible character or an unusual space, so retype it"
   too_many        | "the counts add up to more than 9,223,372,036,854,775,807"
 }
