@@ -82,6 +82,13 @@ test "row numbers and dates aren't charted as crabs" with scenarios {
   })
 }
 
+test "an empty cell doesn't lose a day" with scenarios {
+  with_tool(() => {
+    check_refused("5 4 3\n30,,0\n", 2, "write 0 for a day with no arrivals")
+    check_refused("30\t\t0\t4\n", 1, "write 0 for a day with no arrivals")
+  })
+}
+
 table InputLine | text: Str    | counts: Int | is_pair: Bool {
   blank         | " "          | 0           | false
   comment       | "# 1,40"     | 0           | false
