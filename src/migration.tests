@@ -217,6 +217,23 @@ test "a run is read whole or refused, whatever heads it or divides it" (run: Run
   }
 }
 
+type Cells = List<u16?> where it.size <= 5
+
+test "each cell between a row's first and last counts is a day, or the row is refused" (
+  cells: Cells,
+) {
+  row: List<u16?> = [30] + cells + [0]
+  for divider in [",", ", ", " , ", ",\t", "\t, ", "\t", "\t ", "  \t "] {
+    // The space after each count keeps a comma from looking like the one in 1,200.
+    line = row.map(cell => if cell is some(count) { "{count} " } else { "" }).join(divider)
+    if row.any(cell => cell is none) {
+      expect counts_in(line) is none
+    } else {
+      expect counts_in(line) == row.filter_map(cell => cell.map(count => Count(count)))
+    }
+  }
+}
+
 table Word   | text: Str    | is_number: Bool {
   name       | "Tue"        | false
   quarter    | "Q1"         | false
