@@ -1,8 +1,9 @@
 # Notes
 
 ## Open questions about the spec
-- **Is an empty cell a day?** It's skipped, so `8,,9` is two days, and the road loses a day in which
-  to clear. It could be a day of 0, or be refused.
+- **Are tabs at either end of a line empty cells?** They're taken as blank space, like an indent. So
+  `30<TAB>0<TAB><TAB>` is two days, though `30,0,,` is refused, and `<TAB>Week 1<TAB>40` counts as
+  having only one tab.
 
 ## Rules that must always hold
 1. Every crab that has arrived is either on the road or in the sea.
@@ -31,6 +32,7 @@
   refused. So is a `#` anywhere after a digit, as in `Mon 40 # was 12`.
 - Input that's refused for having two counts on every line is named by the first of those lines. If
   any line is refused for another reason, that's reported instead.
+- An empty cell is refused only in a run, so `Mon,,7` is one day of 7.
 - `1,200` is refused, since it could be one count or two. So is `90,120`, but not `90, 120`.
 - Lines end with LF or CR LF. Any other line break inside one is refused, even in a comment.
 - Unusual spaces and invisible characters, such as a byte-order mark, are skipped at either end of a

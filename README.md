@@ -52,8 +52,11 @@ Input that could mean other counts than you gave is refused, with the line's num
   no closing. A label that starts with a number needs the colon, as in `5 Jan: 7`.
 - **Two or more lines of counts can't all be runs of exactly two,** since rows such as `1,40` and
   `2,9` could be row numbers and counts. Write `1: 40` for a label, or else one count to a line.
+- **A run can't have an empty cell,** as `30,,0` does. That's two commas with only spaces or tabs
+  between them, or two tabs with only spaces. Write 0 for a day with no arrivals. One comma at either
+  end of a run is skipped.
 
-That can't catch every slip: `Jan 5` with its count left out is still 5 crabs, and a lone
+These rules can't catch every slip: `Jan 5` with its count left out is still 5 crabs, and a lone
 `20270104,40` is still two days.
 
 Color is on for a terminal, unless `NO_COLOR` is set, and `--color on` or `--color off` overrides

@@ -19,6 +19,7 @@ pub table Problem | message: LogLine {
   unclear_comma   | "a comma could join one number or divide two, so write `1200` or `1, 200`"
   late_comment    | "a # after a number could start a comment, so put that on a line of its own"
   open_label      | "a number in the label could be a count, so end the label with a colon, as in `Jan 5: 7`, or give each count its own line"
+  empty_cell      | "a cell is empty, so write 0 for a day with no arrivals"
   two_columns     | "every line has two numbers, so write `1: 40` if the first is a label, or else one count to a line"
   unseen_in_count | "a count touches an invisible character or an unusual space, so retype it"
   too_many        | "the counts add up to more than 9,223,372,036,854,775,807"
@@ -66,6 +67,7 @@ pub fn Migration.add_line(edit self, bytes: [u8]) {
   fields = fields_in(line)
   last = fields.last() else fail Problem.bad_count
   if is_run(seen_fields) {
+    if has_empty_cell(line) { fail Problem.empty_cell }
     for field in fields { @add_day("", parse_count(field)) }
   } else {
     label = line.strip_suffix(last) else fail Problem.bad_count
@@ -105,6 +107,12 @@ fn fields_in(line: Str) -> List<Str> {
 fn is_run(fields: [Str]) -> Bool {
   has_colon_before_count = fields.get(fields.size - 2)?.ends_with(":") == true
   fields.first() is some(first) and is_number(first) and not has_colon_before_count
+}
+
+// Whether two commas have only spaces or tabs between them, or two tabs have only spaces.
+fn has_empty_cell(run: Str) -> Bool {
+  unspaced = run.replace(" ", "")
+  unspaced.contains("\t\t") or unspaced.replace("\t", "").contains(",,")
 }
 
 // Whether a colon, or the line's only comma or only tab, comes between its label and its count.

@@ -62,6 +62,15 @@ test "a tab at either end of a line doesn't count as a second one" {
   expect days_in("\tWeek 1\t40\t") == "Week 1=40"
 }
 
+test "a run may have one comma at either end, but two are an empty cell" {
+  expect days_in(each(",30,0,", "\t\t30\t0\t\t", "30\t,\t0")) == "day 1=30; day 2=0"
+  expect parse(each(",,30,0", "30,0,,", "30,\t\t0")) fails Problem.empty_cell
+}
+
+test "an empty cell after a label isn't a day" {
+  expect days_in("Mon,,7\nTue\t\t4") == "Mon=7; Tue=4"
+}
+
 test "a number that's too large for a float still starts a run" {
   expect parse("{"9".repeat(400)} 4") fails Problem.too_many
   expect parse("1e999 4") fails Problem.bad_count
