@@ -74,6 +74,10 @@ fn main() -> u8 {
   claim before Console.print(_) { load returned _ and Migration.add_line never failed }
   claim if Migration.add_line failed _ { result == 1 }
 
+  // The same goes for input that's refused as a whole.
+  claim before Console.print(_) { read_migration never failed }
+  claim if read_migration failed BadLine(_) { result == 1 }
+
   // What's charted is what was read, at the pace that was asked for.
   claim before chart.draw(charted, its_pace, _) {
     any cli.read<Options>(_, _, _, _, _) returned asked {
