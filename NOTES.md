@@ -1,9 +1,7 @@
 # Notes
 
 ## Open questions about the spec
-- **Are tabs at either end of a line empty cells?** They're taken as blank space, like an indent. So
-  `30<TAB>0<TAB><TAB>` is two days, though `30,0,,` is refused, and `<TAB>Week 1<TAB>40` counts as
-  having only one tab.
+None.
 
 ## Rules that must always hold
 1. Every crab that has arrived is either on the road or in the sea.
@@ -16,6 +14,12 @@
 7. A line that can't be read is refused by its number, and no chart is drawn from the rest.
 8. When a chart is drawn, every field that's a number was counted, unless it's in a comment or in a
    label that I closed off.
+9. With `--within N`, no crab is late at the pace that's given for that promise, and at any smaller
+   one some crab is late or never crosses.
+10. The `Within` and `Still on the road` lines count every crab exactly once, and even one late crab
+    on the road shows in the picture.
+11. `--within` changes none of the crossings, the car or the other summary lines. Without it, a chart
+    says nothing about lateness.
 
 ## Other rules
 - Counts and the pace are whole numbers from 0 up. The road starts empty, and the chart ends with
@@ -33,6 +37,8 @@
 - Input that's refused for having two counts on every line is named by the first of those lines. If
   any line is refused for another reason, that's reported instead.
 - An empty cell is refused only in a run, so `Mon,,7` is one day of 7.
+- Tabs at either end of a line are blank space, like an indent. So `30<TAB>0<TAB><TAB>` is two days,
+  though `30,0,,` is refused, and `<TAB>Week 1<TAB>40` counts as having only one tab.
 - `1,200` is refused, since it could be one count or two. So is `90,120`, but not `90, 120`.
 - Lines end with LF or CR LF. Any other line break inside one is refused, even in a comment.
 - Unusual spaces and invisible characters, such as a byte-order mark, are skipped at either end of a
@@ -49,5 +55,22 @@
 - The driver's mood depends on how many days in a row he has been stuck, and not on the backlog's
   size.
 - Of two longest jams, the summary names the earlier.
+- `--within N` takes a whole number of days from 0 up. Any other N exits with 2, and so does one past
+  the largest 64-bit integer, as a pace does.
+- Crabs cross in order of arrival, the red ones too. A crab's wait is the day it crosses minus the day
+  it arrives, and it's late if that's more than N. On the road, it shows as late from the dusk N days
+  after it arrived.
+- Late crabs keep their color and place, and are drawn `>!<`. Each color's late crabs are rounded up
+  to the scale, and marked from the column nearest the sea, top first. Crabs on the car aren't marked.
+- A day with late crabs on the road says `7/26 late` in place of `26 left`. With `--within`, the key
+  has a red `>!<` even if no crab is late.
+- The promise's lines go just above the summary's last:
+  - `Within` is about crabs in the sea. Its percentage is rounded down, and left out if none crossed.
+  - `Still on the road` appears if crabs are left, and supposes that I go on at the same pace. "In 1
+    day" is the day after the chart's last. At a pace of 0, they "will never cross".
+  - `Longest wait` covers crabs that cross after the chart ends too. It names their day of arrival,
+    the earliest on a tie, and is left out if no crab waits overnight or the pace is 0.
+  - The smallest pace with no crab late covers them too. It doesn't depend on the pace that I gave,
+    and is 0 only if no crabs came.
 - The sample is the same each time, unless you give another seed. It always has one bad Monday, which
   at the sample's own pace still blocks the road on Thursday.
