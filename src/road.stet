@@ -6,8 +6,9 @@ pub type Count = Int where it >= 0
 pub data Day {
   arrived: Count,
   crossed: Count,
-  yellow: Count,  // These are on the road, and arrived today.
-  red: Count,     // These are on the road, and have waited overnight.
+  yellow: Count,    // These are on the road, and arrived today.
+  red: Count,       // These are on the road, and have waited overnight.
+  late: Count = 0,  // These are the oldest of the yellow and red, and can no longer cross on time.
 }
 
 pub fn Day.waiting(self) -> Count { @yellow + @red }
@@ -40,8 +41,9 @@ pub spec fn left_after(days: [Day]) -> Int {
   if days.last() is some(day) { day.yellow + day.red } else { 0 }
 }
 
-// Plays out the days on a road that starts empty.
-pub fn play(arrivals: [Count], pace: Count) -> List<Day> {
+// Plays out the days on a road that starts empty. `within` is how many days a crab may wait, if
+// that was promised.
+pub fn play(arrivals: [Count], pace: Count, within: Count? = none) -> List<Day> {
   proved require arrivals.sum() <= Int.max_value()
   claim never panics
   claim result.size == arrivals.size
@@ -55,11 +57,18 @@ pub fn play(arrivals: [Count], pace: Count) -> List<Day> {
   }
 
   var days = List<Day>(), overnight: Count = 0
+  var not_due: Count = 0  // These arrived too lately to be late, wherever they are now.
   for at, arrived in arrivals {
     invariant days.size == at and overnight == left_after(days)
 
-    day = pass_day(overnight, arrived, pace)
+    var day = pass_day(overnight, arrived, pace)
     overnight = day.waiting()
+    if within is some(allowed) {
+      not_due += arrived
+      if at >= allowed { not_due -= arrivals[at - allowed] }
+      day.late = max(overnight - not_due, 0)
+    }
+
     days.push(day)
   }
 

@@ -1,7 +1,7 @@
 type Few = Int where 0 <= it <= 30
 
 // Follows each crab by itself. The queue holds the day on which each one arrived.
-fn crab_by_crab(arrivals: [Count], pace: Count) -> List<Day> {
+fn crab_by_crab(arrivals: [Count], pace: Count, within: Count? = none) -> List<Day> {
   var queue = Deque<Int>(), days = List<Day>()
   for today, arrived in arrivals {
     for _ in 0..arrived { queue.push_back(today) }
@@ -14,7 +14,8 @@ fn crab_by_crab(arrivals: [Count], pace: Count) -> List<Day> {
 
     yellow = queue.count(since => since == today)
     red = queue.count(since => since < today)
-    days.push(Day { arrived, crossed, yellow, red })
+    late = queue.count(since => within is some(allowed) and today - since >= allowed)
+    days.push(Day { arrived, crossed, yellow, red, late })
   }
 
   days
@@ -35,6 +36,19 @@ test "a quiet day's pace isn't saved up" { expect play([0, 6], 5)[1].waiting() =
 test "matches a queue of single crabs" (counts: List<Few>, pace: Few) {
   arrivals = counts.map(count => Count(count))
   expect play(arrivals, pace) == crab_by_crab(arrivals, pace)
+}
+
+test "a crab on the road is late from the dusk on which its days run out" {
+  expect play([8, 2, 0, 0], 3, within: 0).map(day => day.late) == [5, 4, 1, 0]
+  expect play([8, 2, 0, 0], 3, within: 1).map(day => day.late) == [0, 2, 1, 0]
+  expect play([8, 2, 0, 0], 0, within: Int.max_value()).all(day => day.late == 0)
+}
+
+test "the late crabs are those of a queue of single crabs" (counts: List<Few>, pace: Few) {
+  arrivals = counts.map(count => Count(count))
+  for within in 0..=arrivals.size {
+    expect play(arrivals, pace, within) == crab_by_crab(arrivals, pace, within)
+  }
 }
 
 test "the smallest pace is the first that works" (counts: List<Few>) {
