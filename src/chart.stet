@@ -15,9 +15,10 @@ const max_label_width = 20
 
 const gutter_heading = "+in -out"
 
-// Passes each row to `print`, from top to bottom.
-pub fn draw<E>(crabs: Migration, pace: Count, print: fn(Row) fails E) {
-  spec played = road.play(crabs.arrivals, pace)
+// Passes each row to `print`, from top to bottom. `within` is how many days a crab may wait, if
+// that was promised.
+pub fn draw<E>(crabs: Migration, pace: Count, within: Count?, print: fn(Row) fails E) {
+  spec played = road.play(crabs.arrivals, pace, within)
 
   // Each day's strip is drawn once, in order, and all at one scale.
   claim before coast.strip_row(day, at, level, per_crab) {
@@ -48,13 +49,13 @@ pub fn draw<E>(crabs: Migration, pace: Count, print: fn(Row) fails E) {
       and labels == crabs.labels.map(label => shown_label(label))
   } except [print]
 
-  days = road.play(crabs.arrivals, pace)
+  days = road.play(crabs.arrivals, pace, within)
   per_crab = scale.choose(days)
   labels = crabs.labels.map(label => shown_label(label))
   width = gutter_width(labels, days)
 
   print(Row.of("CRABS ON THE ROAD", Style { is_bold: true }))
-  print(key(per_crab))
+  print(key(per_crab, has_promise: within is not none))
   print(Row())
 
   var heading = gutter(gutter_heading, width)
@@ -89,23 +90,34 @@ fn shown_label(label: Str) -> Text {
   unicode.truncate(printf.replace_control_chars(label.replace("\t", " ")), max_label_width)
 }
 
-fn key(per_crab: Scale) -> Row {
+fn key(per_crab: Scale, has_promise: Bool) -> Row {
   var row = Row()
   Crab.yellow.draw(edit row)
   row.add(" came today   ")
   Crab.red.draw(edit row)
   row.add(" waited overnight   ")
+  if has_promise {
+    Crab.late_red.draw(edit row)
+    row.add(" late   ")
+  }
+
   row.add("Each is {if per_crab > 1 { "up to " } else { "" }}{summary.counted(per_crab, "crab")}.")
   row
 }
 
 // The exact numbers, to the left of a day's strip.
 fn gutter_notes(label: Str, day: Day) -> [Text; coast.rows_per_day] {
-  [
-    label,
-    "+{day.arrived} -{day.crossed}",
-    if day.is_clear() { "clear" } else { "{day.waiting()} left" },
-  ]
+  [label, "+{day.arrived} -{day.crossed}", backlog_note(day)]
+}
+
+fn backlog_note(day: Day) -> Text {
+  if day.is_clear() {
+    "clear"
+  } else if day.late > 0 {
+    "{day.late}/{day.waiting()} late"
+  } else {
+    "{day.waiting()} left"
+  }
 }
 
 fn gutter_width(labels: [Text], days: [Day]) -> Int {

@@ -1,7 +1,7 @@
-fn chart_of(input: Str, pace: Count) -> List<Text> {
+fn chart_of(input: Str, pace: Count, within: Count? = none) -> List<Text> {
   var crabs = Migration(), rows = List<Text>()
   for line in input.lines() { crabs.add_line(line) }
-  draw(crabs, pace, row => rows.push(row.text(in_color: false)))
+  draw(crabs, pace, within, row => rows.push(row.text(in_color: false)))
   rows
 }
 
@@ -14,6 +14,12 @@ test "a day's exact numbers are beside its strip" {
   rows = chart_of("Mon 45\nTue 0", 40)
   expect rows[4..10].map(row => copy row[..8].trim())
     == ["Mon", "+45 -40", "5 left", "Tue", "+0 -5", "clear"]
+}
+
+test "a day with late crabs says how many, and the left column widens to fit" {
+  rows = chart_of("Mon 300\nTue 50", 40, within: 1)
+  expect rows[6].starts_with("260 left     ") and rows[9].starts_with("220/270 late ")
+  expect rows[3..10].all(row => row.find('|') == 28)
 }
 
 test "the road runs straight past wide labels and large numbers" {
@@ -68,4 +74,10 @@ test "a chart that's labeled by date fits in 80 columns" {
 test "it fits at each of the car's stops" {
   input = "2027-01-04 9\n".repeat(each(6, 7, 8)) + "2027-01-12 30\n".repeat(40)
   expect chart_of(input, 10).all(row => unicode.display_width(row) <= 80)
+}
+
+test "it fits with the longer key of a promise" {
+  rows = chart_of("99999 0", 99, within: 5)
+  expect rows[1].ends_with(">!< late   Each is up to 6,667 crabs.")
+  expect rows.all(row => unicode.display_width(row) <= 80)
 }

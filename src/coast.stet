@@ -17,11 +17,13 @@ const pavement = Style { ink: :black, ground: :white }
 const sea = Style { ink: :cyan, ground: :blue }
 
 // Only waiting crabs are solid blocks, so that the backlog is what stands out. A red one has its
-// own face, for charts without color.
+// own face, for charts without color, and so has a late one.
 pub table Crab | face: Str | style: Style {
   marching     | ">o<"     | Style { ink: :yellow, ground: :green, is_bold: true }
   yellow       | ">o<"     | Style { ink: :black, ground: :yellow }
   red          | ">#<"     | Style { ink: :black, ground: :red }
+  late_yellow  | ">!<"     | Style { ink: :black, ground: :yellow }
+  late_red     | ">!<"     | Style { ink: :black, ground: :red }
   swimming     | ">o<"     | Style { ink: :white, ground: :blue, is_bold: true }
 }
 
@@ -113,13 +115,13 @@ pub fn strip_row(day: Day, at: Int, level: Int, per_crab: Scale) -> Row {
 
 fn place(column: Int, level: Int) -> Int { column * rows_per_day + level }
 
-// The oldest are nearest to the water.
+// The oldest are nearest to the water, so the late ones come first in each color.
 fn crab_on_road(day: Day, place_in_line: Int, per_crab: Scale) -> Crab? {
   red = drawn(day.red, per_crab)
   if place_in_line < red {
-    :red
+    if place_in_line < drawn(day.late_red(), per_crab) { :late_red } else { :red }
   } else if place_in_line < red + drawn(day.yellow, per_crab) {
-    :yellow
+    if place_in_line - red < drawn(day.late_yellow(), per_crab) { :late_yellow } else { :yellow }
   } else {
     none
   }

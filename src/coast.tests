@@ -39,6 +39,19 @@ test "one crab shows on the road, however large the scale" {
   expect faces(strip(day, scale.choose([day])), 1, ">o<") == 1
 }
 
+test "late crabs are marked from the column nearest the sea, top first" {
+  expect strip(Day { arrived: 4, crossed: 2, yellow: 4, red: 5, late: 4 }, 1) == [
+    "       ^^>o<>o<|            >o<>!<>!<|>o< ~~ ~",
+    " ^^^   ^   ^>o<|          : >o<>#<>!<|>o<~   ~~",
+    " ^   ^      >o<|            >o<>o<>!<|      ~",
+  ]
+}
+
+test "one late crab shows among many that aren't" {
+  day = Day { arrived: 0, crossed: 0, yellow: 0, red: 1_000_000, late: 1 }
+  expect faces(strip(day, scale.choose([day])), 1, ">!<") == 1
+}
+
 test "waiting crabs are yellow or red blocks on a white road, between green and blue" {
   row = strip_row(Day { arrived: 1, crossed: 1, yellow: 1, red: 3 }, 0, 0, 1).text(in_color: true)
   expect row.starts_with("\u{1b}[30;42m")

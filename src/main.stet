@@ -1,5 +1,5 @@
-// crabs --pace N [FILE]
-// crabs --sample [--seed N] [--pace N]
+// crabs --pace N [--within N] [FILE]
+// crabs --sample [--seed N] [--pace N] [--within N]
 //
 // Reads all of the counts, and only then prints, since the scale depends on the worst day.
 import cli
@@ -15,7 +15,8 @@ import ./summary
 // "8 40 9", or one day's label and count, as in "Mon 40".
 data Options {
   file: cli.FileOrDash?,  // the counts, or else standard input
-  pace: Pace?,            // how many you can clear in a day
+  pace: Amount?,          // how many you can clear in a day
+  within: Amount?,        // show the crabs that wait more than N days, and the pace that avoids it
   sample: Bool,           // chart a made-up fortnight, at a pace of 12 unless you give one
   seed: Int?,             // choose another sample
   color: When = :auto,    // auto uses color on a terminal
@@ -27,10 +28,14 @@ data Options {
 const default_seed = 5
 
 type When = auto | on | off
-type Pace = Int where it >= 0, "can't be negative"
+type Amount = Int where it >= 0, "can't be negative"
 
 Options is cli.Cli {
-  file as "FILE", pace as "-p --pace N", seed as "--seed N", color as "--color"
+  file as "FILE",
+  pace as "-p --pace N",
+  within as "--within N",
+  seed as "--seed N",
+  color as "--color"
 }
 
 type BadLine { number: Int, problem: migration.Problem }
@@ -78,12 +83,14 @@ fn main() -> u8 {
   claim before Console.print(_) { read_migration never failed }
   claim if read_migration failed BadLine(_) { result == 1 }
 
-  // What's charted is what was read, at the pace that was asked for.
-  claim before chart.draw(charted, its_pace, _) {
+  // What's charted is what was read, at the pace and with the promise that were asked for.
+  claim before chart.draw(charted, its_pace, its_promise, _) {
     any cli.read<Options>(_, _, _, _, _) returned asked {
-      its_pace == (asked.pace else sample.pace) and any load(_) returned loaded {
-        charted.arrivals == loaded.arrivals and charted.labels == loaded.labels
-      }
+      its_pace == (asked.pace else sample.pace)
+        and its_promise == asked.within
+        and any load(_) returned loaded {
+          charted.arrivals == loaded.arrivals and charted.labels == loaded.labels
+        }
     }
   }
 
@@ -105,6 +112,6 @@ fn main() -> u8 {
 
   in_color = uses_color(options.color)
   pace = options.pace else sample.pace  // Only a sample can be without one.
-  chart.draw(crabs, pace, row => Console.print(row.text(in_color)))
+  chart.draw(crabs, pace, options.within, row => Console.print(row.text(in_color)))
   0
 }

@@ -139,6 +139,14 @@ test "the pace has to be a whole number from 0 up" with scenarios {
   })
 }
 
+test "a promise has to be a whole number of days from 0 up" with scenarios {
+  with_tool(() => {
+    days = each("-1", "2.5", "two", "1d", "1,000", "9223372036854775808", "")
+    run = run_command("--pace 12 --within {days}", input: "8 40 9\n")
+    expect run.exit_code == 2 and run.stdout == "" and run.stderr.contains("--within")
+  })
+}
+
 fn has_color(arguments: Str, has_terminal: Bool) -> Bool {
   run = run_command(arguments, has_terminal: has_terminal)
   expect run.exit_code == 0
@@ -181,12 +189,13 @@ test "options that would be ignored are refused" with scenarios {
   })
 }
 
-fn check_chart(counts: [Int], pace: Int) {
+fn check_chart(counts: [Int], pace: Int, within: Int? = none) {
   labels = List.filled_by(counts.size, at => "No. {at + 100}")
   input = List.filled_by(counts.size, at => "{labels[at]}: {counts[at]}\n").join("")
-  run = run_command("--pace {pace} --color on", input: input)
+  promise = if within is some(days) { " --within {days}" } else { "" }
+  run = run_command("--pace {pace} --color on{promise}", input: input)
   expect run.exit_code == 0 and run.stderr == ""
-  page.check(run.stdout, labels, counts, pace)
+  page.check(run.stdout, labels, counts, pace, within)
 }
 
 // Counts that are close to the pace make jams that come and go.
@@ -209,6 +218,28 @@ test "so does a long one, whose worst day comes late" with scenarios {
 test "one crab blocks the road, next to the largest counts" with scenarios {
   half = Int.max_value() / 2
   with_tool(() => check_chart([half, half + 1, 0], each(0, half, Int.max_value())))
+}
+
+type FewDays = Int where 0 <= it <= 4
+
+test "the printed chart shows who is late" (counts: Fortnight, pace: Few, within: FewDays)
+    with scenarios {
+  with_tool(
+    () => for unit in [1, 7, 1_000_003] {
+      check_chart(counts.map(count => count * unit), pace * unit, within)
+    }
+  )
+}
+
+test "it shows them in a long chart" with scenarios {
+  counts = List.filled_by(120, at => if at == 70 { 150 } else { at * at % 13 })
+  with_tool(() => check_chart(counts, each(0, 6, 10), each(0, 9, 200)))
+}
+
+test "it shows them next to the largest counts, paces and promises" with scenarios {
+  most = Int.max_value()
+  half = most / 2
+  with_tool(() => check_chart([half, half + 1, 0], each(0, half / 2, half, most), each(0, 1, most)))
 }
 
 const readme_chart = """

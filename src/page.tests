@@ -6,12 +6,21 @@ import ./screen { Cell }
 const first_strip = 4
 
 // What a day should look like at dusk.
-data Dusk { arrived: Int, crossed: Int, red: Int, yellow: Int, moves: Int, stuck: Int }
+data Dusk {
+  arrived: Int,
+  crossed: Int,
+  red: Int,
+  yellow: Int,
+  late_red: Int,
+  late_yellow: Int,
+  moves: Int,
+  stuck: Int,
+}
 
 fn Dusk.waiting(self) -> Int { @red + @yellow }
 
 // Keeps what's left of each day's arrivals, and spends the pace on the earliest first.
-fn dusks(counts: [Int], pace: Int) -> List<Dusk> {
+fn dusks(counts: [Int], pace: Int, within: Int? = none) -> List<Dusk> {
   var left = List<Int>(), result = List<Dusk>(), moves = 0, stuck = 0
   for today, arrived in counts {
     left.push(arrived)
@@ -25,7 +34,14 @@ fn dusks(counts: [Int], pace: Int) -> List<Dusk> {
     if left.sum() == 0 { moves += 1 }
     stuck = if left.sum() == 0 { 0 } else { stuck + 1 }
     red = left[..today].sum()
-    result.push(Dusk { arrived, crossed, red, yellow: left[today], moves, stuck })
+    yellow = left[today]
+    late = List.filled_by(left.size, since => {
+      if within is some(allowed) and today - since >= allowed { left[since] } else { 0 }
+    })
+
+    late_red = late[..today].sum()
+    late_yellow = late[today]
+    result.push(Dusk { arrived, crossed, red, yellow, late_red, late_yellow, moves, stuck })
   }
 
   result
@@ -57,14 +73,32 @@ fn in_ink(cells: [Cell], color: Color) -> List<Cell> {
   cells.filter(cell => cell.style.ink == color)
 }
 
+// The road's blocks of one color, from the column nearest the sea, top first.
+fn queue_on(rows: [Parts], color: Color) -> Text {
+  var result = ""
+  for column in reverse 0..7 {
+    for row in rows {
+      result.add(screen.letters(on_ground(row.road[1 + 3 * column..][..3], color)))
+    }
+  }
+
+  result
+}
+
+fn queue_of(face: Str, crabs: Int, late: Int, per_crab: Int) -> Text {
+  marked = late.ceil_div(per_crab)
+  ">!<".repeat(marked) + face.repeat(crabs.ceil_div(per_crab) - marked)
+}
+
 fn check_coast(rows: [Parts], dusk: Dusk, per_crab: Int) {
   forest = rows.flat_map(row => row.forest)
   expect on_ground(forest, :green) == forest
   expect faces_in(forest, ">o<") == dusk.arrived.ceil_div(per_crab)
 
   road = rows.flat_map(row => row.road)
-  expect screen.letters(on_ground(road, :red)) == ">#<".repeat(dusk.red.ceil_div(per_crab))
-  expect screen.letters(on_ground(road, :yellow)) == ">o<".repeat(dusk.yellow.ceil_div(per_crab))
+  expect queue_on(rows, :red) == queue_of(">#<", dusk.red, dusk.late_red, per_crab)
+  expect queue_on(rows, :yellow) == queue_of(">o<", dusk.yellow, dusk.late_yellow, per_crab)
+  expect rows.all(row => [row.road[0], row.road[22]].all(edge => edge.style.ground == :white))
   expect road.all(cell => cell.style.ground is some(:white | :red | :yellow))
   expect faces_in(on_ground(road, :white), ">") == 0
 
@@ -86,11 +120,12 @@ fn check_car(roof: [Cell], wheels: [Cell], dusk: Dusk) {
   expect screen.letters(in_ink(roof, :yellow)) == ">o<".repeat(riders - red)
 }
 
-fn scale_in_key(line: Str) -> Int {
+fn scale_in_key(line: Str, has_promise: Bool) -> Int {
   key = screen.cells(line)
-  expect screen.letters(key).starts_with(">o< came today   >#< waited overnight   Each is ")
+  late = if has_promise { ">!< late   " } else { "" }
+  expect screen.letters(key).starts_with(">o< came today   >#< waited overnight   {late}Each is ")
   expect screen.letters(on_ground(key, :yellow)) == ">o<"
-  expect screen.letters(on_ground(key, :red)) == ">#<"
+  expect screen.letters(on_ground(key, :red)) == if has_promise { ">#<>!<" } else { ">#<" }
   screen.letters(key).replace(",", "").words().filter_map(word => word.to_int()).first()
     else panic("the key has a number")
 }
@@ -120,13 +155,15 @@ fn check_summary(lines: [Str], days: [Dusk], labels: [Text], pace: Int) {
 }
 
 // `output` is in color.
-pub fn check(output: Str, labels: [Text], counts: [Int], pace: Int) {
+pub fn check(output: Str, labels: [Text], counts: [Int], pace: Int, within: Int? = none) {
   lines = output.lines()
-  per_crab = scale_in_key(lines[1])
-  days = dusks(counts, pace)
+  per_crab = scale_in_key(lines[1], has_promise: within is not none)
+  days = dusks(counts, pace, within)
   for at, dusk in days {
     rows = lines[first_strip + 3 * at..][..3].map(line => parts_of(line))
-    backlog = if dusk.waiting() == 0 { "clear" } else { "{dusk.waiting()} left" }
+    var backlog = if dusk.waiting() == 0 { "clear" } else { "{dusk.waiting()} left" }
+    late = dusk.late_red + dusk.late_yellow
+    if late > 0 { backlog = "{late}/{dusk.waiting()} late" }
     expect rows.map(row => row.note) == [labels[at], "+{dusk.arrived} -{dusk.crossed}", backlog]
     check_coast(rows, dusk, per_crab)
     check_car(rows[0].margin, rows[1].margin, dusk)

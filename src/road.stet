@@ -13,6 +13,10 @@ pub data Day {
 
 pub fn Day.waiting(self) -> Count { @yellow + @red }
 
+pub fn Day.late_red(self) -> Count { min(@late, @red) }
+
+pub fn Day.late_yellow(self) -> Count { @late - @late_red() }
+
 pub fn Day.is_clear(self) -> Bool { @yellow == 0 and @red == 0 }
 
 // Whether `day` is what should happen when it begins with `overnight` crabs on the road.
