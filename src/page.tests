@@ -154,6 +154,30 @@ fn check_summary(lines: [Str], days: [Dusk], labels: [Text], pace: Int) {
   expect smallest == 0 or dusks(counts, smallest - 1).any(day => day.waiting() > 0)
 }
 
+// The numbers in a line of the summary.
+fn figures(line: Str) -> List<Int> {
+  line.replace(",", "").words().filter_map(word => word.to_int())
+}
+
+// Between them, the first two lines count every crab once.
+fn check_promise(lines: [Str], days: [Dusk], pace: Int) {
+  last = days.last() else panic("a chart has a day")
+  expect lines.size == if last.waiting() > 0 { 2 } else { 1 }
+
+  // The crabs that are late at one dusk are the first to cross after it.
+  var late: Int = 0
+  for at in 1..days.size {
+    late += min(days[at - 1].late_red + days[at - 1].late_yellow, days[at].crossed)
+  }
+
+  expect lines[0].starts_with("Within ")
+  expect figures(lines[0])[1..] == [days.sum(day => day.crossed) - late, late]
+  if last.waiting() > 0 {
+    expect lines[1].starts_with("Still on the road: ")
+    expect figures(lines[1]).first_items(if pace == 0 { 1 } else { 2 }).sum() == last.waiting()
+  }
+}
+
 // `output` is in color.
 pub fn check(output: Str, labels: [Text], counts: [Int], pace: Int, within: Int? = none) {
   lines = output.lines()
@@ -172,5 +196,12 @@ pub fn check(output: Str, labels: [Text], counts: [Int], pace: Int, within: Int?
 
   end = first_strip + 3 * days.size
   expect lines[end] == ""
-  check_summary(lines[end + 1..], days, labels, pace)
+  var summary = copy lines[end + 1..]
+  if within is not none {
+    first = if days.any(day => day.stuck > 0) { 3 } else { 2 }
+    check_promise(summary[first..summary.size - 1], days, pace)
+    summary.remove_range(first, summary.size - 1)
+  }
+
+  check_summary(summary, days, labels, pace)
 }

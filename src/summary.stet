@@ -1,4 +1,5 @@
 // The lines at the bottom of the chart.
+import ./promise { Split }
 import ./road { Count, Day }
 
 // A run of days on which the road was never empty, by their positions.
@@ -88,6 +89,37 @@ pub fn lines(arrivals: [Count], labels: [Text], days: [Day], pace: Count) -> Lis
   }
 
   result
+}
+
+// The lines about a promise that each crab crosses within so many days.
+pub fn promise_lines(days: [Day], pace: Count, within: Count) -> List<Text> {
+  tally = promise.tally(days, pace, within)
+  var result: List<Text> = [sea_report(tally.in_sea, within)]
+  if days.last() is some(last) and not last.is_clear() {
+    result.push(road_report(tally.on_road, last, pace))
+  }
+
+  result
+}
+
+fn sea_report(crabs: Split, within: Count) -> Text {
+  // There's no percentage of no crabs.
+  percent = crabs.on_time.mul_div(100, crabs.on_time + crabs.late, :floor)
+  share = if percent is some(figure) { " ({figure}%)" } else { "" }
+  on_time = crabs.on_time.with_commas()
+  late = crabs.late.with_commas()
+  "Within {counted(within, "day")}: {on_time} crossed on time{share} and {late} crossed late."
+}
+
+fn road_report(crabs: Split, last: Day, pace: Count) -> Text {
+  if pace == 0 {
+    return "Still on the road: {last.waiting().with_commas()} will never cross."
+  }
+
+  on_time = crabs.on_time.with_commas()
+  late = crabs.late.with_commas()
+  length = counted(promise.days_to_clear(last, pace), "day")
+  "Still on the road: {on_time} will cross on time and {late} late, the last in {length}."
 }
 
 // The chart's last line.

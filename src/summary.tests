@@ -79,3 +79,39 @@ test "the figures agree with a plain count" (counts: List<Few>, pace: Few) {
   expected.push("Smallest daily pace that would have kept him moving: {smallest}")
   expect summary_of(counts.map(count => "{count}").join(" "), pace) == expected
 }
+
+fn promise_of(counts: Str, pace: Count, within: Count) -> List<Text> {
+  var migration = Migration()
+  migration.add_line(counts)
+  promise_lines(road.play(migration.arrivals, pace, within), pace, within)
+}
+
+test "a promise counts the crabs in the sea, and then those on the road" {
+  expect promise_of("20 4 5 1 16", 6, 1)[..2] == [
+    "Within 1 day: 13 crossed on time (43%) and 17 crossed late.",
+    "Still on the road: 6 will cross on time and 10 late, the last in 3 days.",
+  ]
+}
+
+test "the percentage is rounded down, so one late crab spoils it" {
+  expect promise_of("1000001 0", 1_000_000, 0)[0]
+    == "Within 0 days: 1,000,000 crossed on time (99%) and 1 crossed late."
+  expect promise_of("9223372036854775807 0", Int.max_value() - 1, 0)[0]
+    == "Within 0 days: 9,223,372,036,854,775,806 crossed on time (99%) and 1 crossed late."
+}
+
+test "in 1 day is the day after the chart's last" {
+  expect promise_of("6", 5, 1)[1]
+    == "Still on the road: 1 will cross on time and 0 late, the last in 1 day."
+}
+
+test "at a pace of 0 there's no percentage, and the crabs never cross" {
+  expect promise_of("2000 0 3", 0, 1)[..2] == [
+    "Within 1 day: 0 crossed on time and 0 crossed late.",
+    "Still on the road: 2,003 will never cross.",
+  ]
+}
+
+test "an empty road gets no line" {
+  expect not promise_of("9 0", 5, 0).any(line => line.starts_with("Still"))
+}

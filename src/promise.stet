@@ -1,0 +1,45 @@
+// What becomes of a promise that each crab crosses within so many days.
+//
+// A crab that's on the road at dusk has only to wait its turn, since later arrivals queue behind it
+// and the whole pace is spent each day until it crosses. So its wait follows from its place in the
+// queue, and the days after the chart's last never have to be played out.
+import ./road { Count, Day }
+
+// How many of a group of crabs cross on time, and how many late.
+pub data Split { on_time: Count, late: Count }
+
+pub data Tally { in_sea: Split, on_road: Split }
+
+// How many of a queue are still on the road `days` later.
+fn still_waiting(queue: Count, pace: Count, days: Count) -> Count {
+  cleared = pace.checked_mul(days) else return 0  // That's more than any queue.
+  max(queue - cleared, 0)
+}
+
+// Sorts every crab by where it is at the end, and by whether it's late. Those on the road go on
+// crossing at the same pace.
+pub fn tally(days: [Day], pace: Count, within: Count) -> Tally {
+  in_sea = days.sum(day => day.crossed)
+  var arrived: Count = 0, late_in_sea: Count = 0, late_on_road: Count = 0
+  for day in days {
+    arrived += day.arrived
+
+    // Both of these groups are the last of the day's arrivals, so one lies within the other.
+    late = min(still_waiting(day.waiting(), pace, within), day.arrived)
+    stranded = min(max(arrived - in_sea, 0), day.arrived)
+    late_on_road += min(late, stranded)
+    late_in_sea += late - min(late, stranded)
+  }
+
+  Tally {
+    in_sea: Split { on_time: in_sea - late_in_sea, late: late_in_sea },
+    on_road: Split { on_time: arrived - in_sea - late_on_road, late: late_on_road },
+  }
+}
+
+// How many days after `day` the last of the crabs that it left on the road crosses.
+pub fn days_to_clear(day: Day, pace: Count) -> Count {
+  proved require pace > 0
+
+  day.waiting().ceil_div(pace)
+}

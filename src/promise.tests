@@ -1,0 +1,38 @@
+import ./queue { Trip }
+
+type Few = Int where 0 <= it <= 12
+type Fortnight = List<Few> where 1 <= it.size <= 14
+type SlowPace = Int where 1 <= it <= 8
+
+fn split_of(trips: [Trip], within: Int) -> Split {
+  Split {
+    on_time: trips.count(trip => trip.wait() <= within),
+    late: trips.count(trip => trip.wait() > within),
+  }
+}
+
+test "the tally is that of a queue of single crabs" (counts: Fortnight, pace: SlowPace) {
+  days = road.play(counts.map(count => Count(count)), pace)
+  trips = queue.trips(counts.map(count => Int(count)), pace)
+  for within in 0..=20 {
+    expect tally(days, pace, within) == Tally {
+      in_sea: split_of(trips.filter(trip => trip.crossed < days.size), within),
+      on_road: split_of(trips.filter(trip => trip.crossed >= days.size), within),
+    }
+  }
+
+  last_day = days.size - 1
+  expect last_day + days_to_clear(days[last_day], pace)
+    == max(trips.last()?.crossed else 0, last_day)
+}
+
+test "a pace and a promise may multiply to more than any count" {
+  most = Int.max_value()
+  expect tally(road.play([most], 2), 2, most) == Tally {
+    in_sea: Split { on_time: 2, late: 0 },
+    on_road: Split { on_time: most - 2, late: 0 },
+  }
+
+  expect tally(road.play([most], 2), 2, most / 2 - 1).on_road
+    == Split { on_time: most - 3, late: 1 }
+}
