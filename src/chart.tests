@@ -34,10 +34,13 @@ test "a label is cut to 20 columns, beside its strip and in the summary" {
   cut = chart_of("{"x".repeat(21)} 9", 1)
   expect cut[4].starts_with("{"x".repeat(19)}… ")
   expect cut[10] == "Longest jam: 1 day so far, from {"x".repeat(19)}…, when 9 crabs arrived."
+  expect chart_of("{"x".repeat(21)} 9", 1, within: 1)[13]
+    == "Longest wait: 8 days, for crabs from {"x".repeat(19)}…."
 }
 
 test "a label can't send an escape to the terminal" {
-  expect chart_of("\u{1b}[2J\tMon 9", 1).all(row => not row.has(0x1b) and not row.has('\t'))
+  within: Count? = if each(false, true) { 1 } else { none }
+  expect chart_of("\u{1b}[2J\tMon 9", 1, within).all(row => not row.has(0x1b) and not row.has('\t'))
 }
 
 type Few = Int where 0 <= it <= 12

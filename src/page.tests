@@ -162,7 +162,9 @@ fn figures(line: Str) -> List<Int> {
 // Between them, the first two lines count every crab once.
 fn check_promise(lines: [Str], days: [Dusk], pace: Int) {
   last = days.last() else panic("a chart has a day")
-  expect lines.size == if last.waiting() > 0 { 2 } else { 1 }
+  has_wait = pace > 0 and days.any(day => day.waiting() > 0)
+  expect lines.size == 1 + [last.waiting() > 0, has_wait].count(is_shown => is_shown)
+  expect lines[lines.size - 1].starts_with("Longest wait: ") == has_wait
 
   // The crabs that are late at one dusk are the first to cross after it.
   var late: Int = 0

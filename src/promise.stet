@@ -43,3 +43,20 @@ pub fn days_to_clear(day: Day, pace: Count) -> Count {
 
   day.waiting().ceil_div(pace)
 }
+
+// How many days some crabs wait, and the position of the day on which they arrived.
+pub data Wait { days: Count, since: Int }
+
+// The earliest day wins a tie. It's none if no crab waits overnight.
+pub fn longest_wait(days: [Day], pace: Count) -> Wait? {
+  proved require pace > 0
+
+  // A day that brings no crabs can't win, since the day before it left a longer queue.
+  var longest: Wait? = none
+  for at, day in days {
+    wait = days_to_clear(day, pace)
+    if wait > (longest?.days else 0) { longest = Wait { days: wait, since: at } }
+  }
+
+  longest
+}

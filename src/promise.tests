@@ -36,3 +36,14 @@ test "a pace and a promise may multiply to more than any count" {
   expect tally(road.play([most], 2), 2, most / 2 - 1).on_road
     == Split { on_time: most - 3, late: 1 }
 }
+
+test "the longest wait is that of a queue of single crabs" (counts: Fortnight, pace: SlowPace) {
+  found = longest_wait(road.play(counts.map(count => Count(count)), pace), pace)
+  trips = queue.trips(counts.map(count => Int(count)), pace)
+  longest = trips.map(trip => trip.wait()).max() else 0
+  if longest > 0 and trips.first_where(trip => trip.wait() == longest) is some(earliest) {
+    expect found == Wait { days: longest, since: earliest.arrived }
+  } else {
+    expect found is none
+  }
+}

@@ -92,11 +92,15 @@ pub fn lines(arrivals: [Count], labels: [Text], days: [Day], pace: Count) -> Lis
 }
 
 // The lines about a promise that each crab crosses within so many days.
-pub fn promise_lines(days: [Day], pace: Count, within: Count) -> List<Text> {
+pub fn promise_lines(labels: [Text], days: [Day], pace: Count, within: Count) -> List<Text> {
   tally = promise.tally(days, pace, within)
   var result: List<Text> = [sea_report(tally.in_sea, within)]
   if days.last() is some(last) and not last.is_clear() {
     result.push(road_report(tally.on_road, last, pace))
+  }
+
+  if pace > 0 and promise.longest_wait(days, pace) is some(wait) {
+    result.push("Longest wait: {counted(wait.days, "day")}, for crabs from {labels[wait.since]}.")
   }
 
   result

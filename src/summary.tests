@@ -83,7 +83,7 @@ test "the figures agree with a plain count" (counts: List<Few>, pace: Few) {
 fn promise_of(counts: Str, pace: Count, within: Count) -> List<Text> {
   var migration = Migration()
   migration.add_line(counts)
-  promise_lines(road.play(migration.arrivals, pace, within), pace, within)
+  promise_lines(migration.labels, road.play(migration.arrivals, pace, within), pace, within)
 }
 
 test "a promise counts the crabs in the sea, and then those on the road" {
@@ -114,4 +114,15 @@ test "at a pace of 0 there's no percentage, and the crabs never cross" {
 
 test "an empty road gets no line" {
   expect not promise_of("9 0", 5, 0).any(line => line.starts_with("Still"))
+}
+
+fn wait_line(counts: Str, pace: Count) -> Text? {
+  promise_of(counts, pace, 1).filter(line => line.starts_with("Longest wait")).first()
+}
+
+test wait_line {
+  "0 6 0 10 0", 5 => "Longest wait: 1 day, for crabs from day 2."
+  "6 0 5000", 1   => "Longest wait: 5,003 days, for crabs from day 3."
+  "5 0 4", 5      => none
+  "5 0 4", 0      => none
 }
