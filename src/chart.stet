@@ -84,7 +84,9 @@ pub fn draw<E>(crabs: Migration, pace: Count, within: Count?, print: fn(Row) fai
   print(Row())
   for line in summary.lines(crabs.arrivals, labels, days, pace) { print(Row.of(line)) }
   if within is some(allowed) {
-    for line in summary.promise_lines(labels, days, pace, allowed) { print(Row.of(line)) }
+    for line in summary.promise_lines(crabs.arrivals, labels, days, pace, allowed) {
+      print(Row.of(line))
+    }
   }
 
   print(Row.of(summary.advice(crabs.arrivals)))

@@ -159,12 +159,26 @@ fn figures(line: Str) -> List<Int> {
   line.replace(",", "").words().filter_map(word => word.to_int())
 }
 
-// Between them, the first two lines count every crab once.
-fn check_promise(lines: [Str], days: [Dusk], pace: Int) {
+// The crabs of any run of days have those days to cross, and `within` more.
+fn needed_pace(days: [Dusk], within: Int) -> i128 {
+  var result: i128 = 0
+  for first in 0..days.size {
+    var crabs: i128 = 0
+    for last in first..days.size {
+      crabs += days[last].arrived
+      time = i128(within) + (last - first + 1)
+      result = max(result, (crabs + time - 1) / time)
+    }
+  }
+
+  result
+}
+
+fn check_promise(lines: [Str], days: [Dusk], pace: Int, within: Int) {
   last = days.last() else panic("a chart has a day")
   has_wait = pace > 0 and days.any(day => day.waiting() > 0)
-  expect lines.size == 1 + [last.waiting() > 0, has_wait].count(is_shown => is_shown)
-  expect lines[lines.size - 1].starts_with("Longest wait: ") == has_wait
+  expect lines.size == 2 + [last.waiting() > 0, has_wait].count(is_shown => is_shown)
+  expect lines[lines.size - 2].starts_with("Longest wait: ") == has_wait
 
   // The crabs that are late at one dusk are the first to cross after it.
   var late: Int = 0
@@ -172,12 +186,16 @@ fn check_promise(lines: [Str], days: [Dusk], pace: Int) {
     late += min(days[at - 1].late_red + days[at - 1].late_yellow, days[at].crossed)
   }
 
+  // Between them, the first two lines count every crab once.
   expect lines[0].starts_with("Within ")
-  expect figures(lines[0])[1..] == [days.sum(day => day.crossed) - late, late]
+  expect figures(lines[0]) == [within, days.sum(day => day.crossed) - late, late]
   if last.waiting() > 0 {
     expect lines[1].starts_with("Still on the road: ")
     expect figures(lines[1]).first_items(if pace == 0 { 1 } else { 2 }).sum() == last.waiting()
   }
+
+  smallest = Int(needed_pace(days, within)).with_commas()
+  expect lines.last() == "Smallest daily pace with no crab late: {smallest}"
 }
 
 // `output` is in color.
@@ -199,9 +217,9 @@ pub fn check(output: Str, labels: [Text], counts: [Int], pace: Int, within: Int?
   end = first_strip + 3 * days.size
   expect lines[end] == ""
   var summary = copy lines[end + 1..]
-  if within is not none {
+  if within is some(allowed) {
     first = if days.any(day => day.stuck > 0) { 3 } else { 2 }
-    check_promise(summary[first..summary.size - 1], days, pace)
+    check_promise(summary[first..summary.size - 1], days, pace, allowed)
     summary.remove_range(first, summary.size - 1)
   }
 

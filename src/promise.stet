@@ -60,3 +60,27 @@ pub fn longest_wait(days: [Day], pace: Count) -> Wait? {
 
   longest
 }
+
+// Whether every crab crosses on time. The search below asks up to 63 times, so this keeps only the
+// size of the queue, where road.play would keep each day.
+fn is_fast_enough(arrivals: [Count], pace: Count, within: Count) -> Bool {
+  var queue: Count = 0
+  for arrived in arrivals {
+    queue = max(queue + arrived - pace, 0)
+    if still_waiting(queue, pace, within) > 0 { return false }
+  }
+
+  true
+}
+
+// The smallest pace at which no crab is late. One that keeps the road empty is fast enough, so the
+// search starts from there.
+pub fn smallest_pace(arrivals: [Count], within: Count) -> Count {
+  var low: Count = 0, high = road.smallest_pace(arrivals)
+  while low < high {
+    middle = low + (high - low) / 2
+    if is_fast_enough(arrivals, middle, within) { high = middle } else { low = middle + 1 }
+  }
+
+  high
+}

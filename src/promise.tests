@@ -47,3 +47,21 @@ test "the longest wait is that of a queue of single crabs" (counts: Fortnight, p
     expect found is none
   }
 }
+
+test "the smallest pace is the first at which every crab crosses on time" (counts: Fortnight) {
+  arrivals = counts.map(count => Int(count))
+  trips_by_pace = List.filled_by(13, pace => queue.trips(arrivals, pace))
+  for within in 0..=20 {
+    first = trips_by_pace.find_where(trips => split_of(trips, within).on_time == arrivals.sum())
+    expect smallest_pace(counts.map(count => Count(count)), within) == first
+  }
+}
+
+test "the smallest pace is exact for the largest counts and promises" {
+  most = Int.max_value()
+  expect smallest_pace([most], 0) == most
+  expect smallest_pace([most], 1) == most / 2 + 1
+  expect smallest_pace([most], most - 2) == 2
+  expect smallest_pace([most], each(most - 1, most)) == 1
+  expect smallest_pace([0, 1], most) == 1
+}

@@ -92,7 +92,13 @@ pub fn lines(arrivals: [Count], labels: [Text], days: [Day], pace: Count) -> Lis
 }
 
 // The lines about a promise that each crab crosses within so many days.
-pub fn promise_lines(labels: [Text], days: [Day], pace: Count, within: Count) -> List<Text> {
+pub fn promise_lines(
+  arrivals: [Count],
+  labels: [Text],
+  days: [Day],
+  pace: Count,
+  within: Count,
+) -> List<Text> {
   tally = promise.tally(days, pace, within)
   var result: List<Text> = [sea_report(tally.in_sea, within)]
   if days.last() is some(last) and not last.is_clear() {
@@ -103,6 +109,8 @@ pub fn promise_lines(labels: [Text], days: [Day], pace: Count, within: Count) ->
     result.push("Longest wait: {counted(wait.days, "day")}, for crabs from {labels[wait.since]}.")
   }
 
+  smallest = promise.smallest_pace(arrivals, within).with_commas()
+  result.push("Smallest daily pace with no crab late: {smallest}")
   result
 }
 

@@ -83,7 +83,8 @@ test "the figures agree with a plain count" (counts: List<Few>, pace: Few) {
 fn promise_of(counts: Str, pace: Count, within: Count) -> List<Text> {
   var migration = Migration()
   migration.add_line(counts)
-  promise_lines(migration.labels, road.play(migration.arrivals, pace, within), pace, within)
+  days = road.play(migration.arrivals, pace, within)
+  promise_lines(migration.arrivals, migration.labels, days, pace, within)
 }
 
 test "a promise counts the crabs in the sea, and then those on the road" {
@@ -125,4 +126,16 @@ test wait_line {
   "6 0 5000", 1   => "Longest wait: 5,003 days, for crabs from day 3."
   "5 0 4", 5      => none
   "5 0 4", 0      => none
+}
+
+test "a spike on the last day sets the pace, whatever pace was given" {
+  expect promise_of("1 1 9001", each(0, 1, 10_000), 2).last()
+    == "Smallest daily pace with no crab late: 3,001"
+}
+
+test "a promise is kept if no crabs come" {
+  expect promise_of("0 0", each(0, 5), 3) == [
+    "Within 3 days: 0 crossed on time and 0 crossed late.",
+    "Smallest daily pace with no crab late: 0",
+  ]
 }
