@@ -41,6 +41,52 @@ Longest jam: 4 days, from Mon, when 15 crabs arrived.
 Smallest daily pace that would have kept him moving: 15
 ```
 
+## Keeping a promise
+If you promise that each order goes out within so many days, add `--within N`. A crab's wait is the
+day it crosses minus the day it arrives, and it's late if that's more than N. So 0 means the same day.
+
+    printf 'Mon 20\nTue 4\nWed 5\nThu 1\nFri 16\n' | ./crabs --pace 6 --within 1
+
+```
+CRABS ON THE ROAD
+>o< came today   >#< waited overnight   >!< late   Each is up to 2 crabs.
+
++in -out   forest        | road                | sea
+Mon          >o<>o<>o<>o<|            >o<>o<>o<|>o< ~~ ~    ___/[][]\>o<___
++20 -6     ^^^  >o<>o<>o<|          :    >o<>o<|>o<~   ~~   [=(O)=====(O)=>
+14 left    ^   ^>o<>o<>o<|               >o<>o<|>o<   ~   "Five minutes, tops."
+Tue                 ^^>o<|               >!<>!<|>o<         ___/[][]\>#<>#<
++4 -6         ^^^   ^ >o<|          :    >o<>!<|>o< ~       [=(O)=====(O)=>
+8/12 late ^   ^   ^      |               >o<>!<|>o< ~~ ~  "The horn is no use."
+Wed         ^         >o<|               >o<>!<|>o<~   ~~   >#</[][]\>#<>#<
++5 -6            ^^^  >o<|          :    >o<>!<|>o<   ~     [=(O)=====(O)=>
+6/11 late  ^^^   ^   ^>o<|               >o<>!<|>o<       "A peso each to go."
+Thu        ^   ^      >o<|               >o<>!<|>o< ~       >#</[][]\>#<>#<
++1 -6               ^^^  |          :       >!<|>o< ~~ ~    [=(O)=====(O)=>
+5/6 late      ^^^   ^   ^|                  >!<|>o<~   ~~ "Not the wipers!"
+Fri       ^   ^ >o<>o<>o<|            >o<>o<>o<|>o<   ~     >o</[][]\>o<>o<
++16 -6      ^   >o<>o<>o<|          : >o<>o<>o<|>o<         [=(O)=====(O)=>
+16 left          ^^>o<>o<|               >o<>o<|>o< ~     "Engine's off."
+
+46 crabs arrived: 30 in the sea, 16 on the road.
+At 6 a day, the sedan moved on 0 of 5 days.
+Longest jam: 5 days so far, from Mon, when 20 crabs arrived.
+Within 1 day: 13 crossed on time (43%) and 17 crossed late.
+Still on the road: 6 will cross on time and 10 late, the last in 3 days.
+Longest wait: 3 days, for crabs from Mon.
+Smallest daily pace with no crab late: 10
+Smallest daily pace that would have kept him moving: 20
+```
+
+A crab on the road is drawn `>!<` from the dusk N days after it arrived, and `8/12 late` means that 8
+of the 12 on the road are late. For the crabs that are left at the end, the summary supposes that you
+go on at the same pace.
+
+**The pace with no crab late is for these counts alone.** It may use the N days after the last count
+to catch up, as if nothing else needed them. So with a long N it can fall below your average day, and
+you couldn't keep to it for good.
+
+## Input
 The counts come from standard input, or from a file that you name. A line has either a run of counts
 (`8 40 9`) or one day's label and count (`Mon 40` or `2027-01-04,40`). Blank lines and lines that
 start with `#` are skipped.
@@ -54,7 +100,7 @@ Input that could mean other counts than you gave is refused, with the line's num
   `2,9` could be row numbers and counts. Write `1: 40` for a label, or else one count to a line.
 - **A run can't have an empty cell,** as `30,,0` does. That's two commas with only spaces or tabs
   between them, or two tabs with only spaces. Write 0 for a day with no arrivals. One comma at either
-  end of a run is skipped.
+  end of a run is skipped, and tabs at either end of a line are blank space.
 
 These rules can't catch every slip: `Jan 5` with its count left out is still 5 crabs, and a lone
 `20270104,40` is still two days.

@@ -346,3 +346,258 @@ test "a line of two counts is two days, alone or among lines of another length" 
     page.check(lone.stdout, ["day 1", "day 2"], [20270104, 40], 12)
   })
 }
+
+const late_chart = """
+  CRABS ON THE ROAD
+  >o< came today   >#< waited overnight   >!< late   Each is up to 2 crabs.
+
+  +in -out   forest        | road                | sea
+  Mon          >o<>o<>o<>o<|            >o<>o<>o<|>o< ~~ ~    ___/[][]\\>o<___
+  +20 -6     ^^^  >o<>o<>o<|          :    >o<>o<|>o<~   ~~   [=(O)=====(O)=>
+  14 left    ^   ^>o<>o<>o<|               >o<>o<|>o<   ~   "Five minutes, tops."
+  Tue                 ^^>o<|               >!<>!<|>o<         ___/[][]\\>#<>#<
+  +4 -6         ^^^   ^ >o<|          :    >o<>!<|>o< ~       [=(O)=====(O)=>
+  8/12 late ^   ^   ^      |               >o<>!<|>o< ~~ ~  "The horn is no use."
+  Wed         ^         >o<|               >o<>!<|>o<~   ~~   >#</[][]\\>#<>#<
+  +5 -6            ^^^  >o<|          :    >o<>!<|>o<   ~     [=(O)=====(O)=>
+  6/11 late  ^^^   ^   ^>o<|               >o<>!<|>o<       "A peso each to go."
+  Thu        ^   ^      >o<|               >o<>!<|>o< ~       >#</[][]\\>#<>#<
+  +1 -6               ^^^  |          :       >!<|>o< ~~ ~    [=(O)=====(O)=>
+  5/6 late      ^^^   ^   ^|                  >!<|>o<~   ~~ "Not the wipers!"
+  Fri       ^   ^ >o<>o<>o<|            >o<>o<>o<|>o<   ~     >o</[][]\\>o<>o<
+  +16 -6      ^   >o<>o<>o<|          : >o<>o<>o<|>o<         [=(O)=====(O)=>
+  16 left          ^^>o<>o<|               >o<>o<|>o< ~     "Engine's off."
+
+  46 crabs arrived: 30 in the sea, 16 on the road.
+  At 6 a day, the sedan moved on 0 of 5 days.
+  Longest jam: 5 days so far, from Mon, when 20 crabs arrived.
+  Within 1 day: 13 crossed on time (43%) and 17 crossed late.
+  Still on the road: 6 will cross on time and 10 late, the last in 3 days.
+  Longest wait: 3 days, for crabs from Mon.
+  Smallest daily pace with no crab late: 10
+  Smallest daily pace that would have kept him moving: 20
+  """
+
+test "the README's chart of late crabs is what's printed" with scenarios {
+  with_tool(() => {
+    run = run_command("--within 1 --pace 6", input: "Mon 20\nTue 4\nWed 5\nThu 1\nFri 16\n")
+    expect run == CommandResult { stdout: "{late_chart}\n" }
+  })
+}
+
+const late_sample_chart = """
+  CRABS ON THE ROAD
+  >o< came today   >#< waited overnight   >!< late   Each is up to 3 crabs.
+
+  +in -out   forest        | road                | sea
+  Sun 1            ^^^  >o<|                     |>o< ~~ ~    - ___/[][]\\______
+  +7 -7      ^^^   ^   ^>o<|          :          |>o<~   ~~   = [=(O)=====(O)=>
+  clear      ^   ^      >o<|                     |>o<   ~   "Havana by lunch!"
+  Mon 2     >o<>o<>o<>o<>o<|         >o<>o<>o<>o<|>o<>o<        ___/[][]\\>o<___
+  +43 -12   >o<>o<>o<>o<>o<|         >o<>o<>o<>o<|>o< ~         [=(O)=====(O)=>
+  31 left   >o<>o<>o<>o<>o<|            >o<>o<>o<|>o< ~~ ~  "Five minutes, tops."
+  Tue 3       ^         >o<|         >o<>#<>#<>#<|>o<>o< ~~     ___/[][]\\>#<>#<
+  +9 -12           ^^^  >o<|          : >o<>#<>#<|>o<   ~       [=(O)=====(O)=>
+  28 left    ^^^   ^   ^>o<|            >o<>#<>#<|>o<       "The horn is no use."
+  Wed 4      ^   ^   >o<>o<|         >o<>o<>#<>!<|>o<>o<        >#</[][]\\>#<>#<
+  +10 -12             ^^>o<|          : >o<>#<>!<|>o< ~~ ~      [=(O)=====(O)=>
+  7/26 late     ^^^   ^ >o<|            >o<>#<>!<|>o<~   ~~ "A peso each to go."
+  Thu 5     ^   ^   ^   >o<|            >o<>#<>!<|>o<>o<~       >#</[][]\\>#<>#<
+  +9 -12      ^         >o<|          : >o<>#<>!<|>o<           [=(O)=====(O)=>
+  4/23 late        ^^^  >o<|               >o<>#<|>o< ~     "Not the wipers!"
+  Fri 6      ^^^   ^ >o<>o<|            >o<>#<>!<|>o<>o< ~      >#</[][]\\>#<>#<
+  +10 -12    ^   ^      >o<|          : >o<>o<>#<|>o<~   ~~     [=(O)=====(O)=>
+  2/21 late           ^^>o<|               >o<>#<|>o<   ~   "Engine's off."
+  Sat 7         ^^^   ^ >o<|               >o<>#<|>o<>o<        >#</[][]\\>#<>#<
+  +9 -12    ^   ^   ^   >o<|          :    >o<>#<|>o< ~         [=(O)=====(O)=>
+  18 left     ^         >o<|               >o<>#<|>o< ~~ ~  "They've wed by now."
+  Sun 8            ^^>o<>o<|               >o<>#<|>o<>o< ~~     >#</[][]\\>#<>#<
+  +10 -12    ^^^   ^   ^>o<|          :    >o<>#<|>o<   ~       [=(O)=====(O)=>
+  16 left    ^   ^      >o<|               >o<>o<|>o<       "Forward my mail."
+  Mon 9               ^^>o<|               >o<>#<|>o<>o<        >#</[][]\\>#<>#<
+  +8 -12        ^^^   ^ >o<|          :    >o<>#<|>o< ~~ ~      [=(O)=====(O)=>
+  12 left   ^   ^   ^   >o<|                  >o<|>o<~   ~~ "It's their car now."
+  Tue 10      ^         >o<|                  >o<|>o<>o<~       >o</[][]\\>o<>o<
+  +8 -12           ^^^  >o<|          :       >o<|>o<           [=(O)=====(O)=>
+  8 left     ^^^   ^   ^>o<|                  >o<|>o< ~     "I planted tomatoes."
+  Wed 11     ^   ^   >o<>o<|                  >o<|>o<>o< ~      >o</[][]\\>o<>o<
+  +11 -12             ^^>o<|          :       >o<|>o<~   ~~     [=(O)=====(O)=>
+  7 left        ^^^   ^ >o<|                  >o<|>o<   ~   "We play dominoes."
+  Thu 12    ^   ^   ^   >o<|                  >o<|>o<>o<        ___/[][]\\>o<>o<
+  +7 -12      ^         >o<|          :          |>o< ~         [=(O)=====(O)=>
+  2 left           ^^^  >o<|                     |>o< ~~ ~  "What was Havana?"
+  Fri 13     ^^^   ^   ^>o<|                     |>o<>o< ~~     - ___/[][]\\______
+  +8 -10     ^   ^      >o<|          :          |>o<   ~       = [=(O)=====(O)=>
+  clear               ^^>o<|                     |>o<       "She starts!"
+  Sat 14        ^^^  >o<>o<|                     |>o<>o<    - ___/[][]\\______
+  +10 -10   ^   ^   ^   >o<|          :          |>o< ~~ ~  = [=(O)=====(O)=>
+  clear       ^         >o<|                     |>o<~   ~~ "Listen to her purr."
+
+  159 crabs arrived: 159 in the sea, 0 on the road.
+  At 12 a day, the sedan moved on 3 of 14 days.
+  Longest jam: 11 days, from Mon 2, when 43 crabs arrived.
+  Within 2 days: 146 crossed on time (91%) and 13 crossed late.
+  Longest wait: 3 days, for crabs from Mon 2.
+  Smallest daily pace with no crab late: 15
+  Smallest daily pace that would have kept him moving: 43
+  """
+
+test "the sample takes a promise" with scenarios {
+  with_tool(() => {
+    run = run_command("--within 2 --sample")
+    expect run == CommandResult { stdout: "{late_sample_chart}\n" }
+  })
+}
+
+const same_day_chart = """
+  CRABS ON THE ROAD
+  >o< came today   >#< waited overnight   >!< late   Each is 1 crab.
+
+  +in -out  forest        | road                | sea
+  day 1          >o<>o<>o<|               >!<>!<|>o< ~~ ~    ___/[][]\\>o<___
+  +8 -3     ^^^  >o<>o<>o<|          :    >!<>!<|>o<~   ~~   [=(O)=====(O)=>
+  5/5 late  ^   ^   >o<>o<|                  >!<|>o<   ~   "Five minutes, tops."
+  day 2              ^^>o<|               >!<>!<|>o<         ___/[][]\\>#<>#<
+  +2 -3        ^^^   ^ >o<|          :       >!<|>o< ~       [=(O)=====(O)=>
+  4/4 late ^   ^   ^      |                  >!<|>o< ~~ ~  "The horn is no use."
+  day 3      ^          ^^|                  >!<|>o<~   ~~   ___/[][]\\>#<___
+  +0 -3           ^^^   ^ |          :          |>o<   ~     [=(O)=====(O)=>
+  1/1 late  ^^^   ^   ^   |                     |>o<       "A peso each to go."
+  day 4     ^   ^         |                     |>o< ~       - ___/[][]\\______
+  +0 -1              ^^^  |          :          |~   ~~ ~    = [=(O)=====(O)=>
+  clear        ^^^   ^   ^|                     |   ~   ~~ "She starts!"
+
+  10 crabs arrived: 10 in the sea, 0 on the road.
+  At 3 a day, the sedan moved on 1 of 4 days.
+  Longest jam: 3 days, from day 1, when 8 crabs arrived.
+  Within 0 days: 3 crossed on time (30%) and 7 crossed late.
+  Longest wait: 2 days, for crabs from day 1.
+  Smallest daily pace with no crab late: 8
+  Smallest daily pace that would have kept him moving: 8
+  """
+
+test "within 0 days, yellow crabs are late too" with scenarios {
+  with_tool(() => {
+    run = run_command("--within 0 --pace 3", input: "8 2 0 0\n")
+    expect run == CommandResult { stdout: "{same_day_chart}\n" }
+  })
+}
+
+const last_day_spike_chart = """
+  CRABS ON THE ROAD
+  >o< came today   >#< waited overnight   >!< late   Each is up to 167 crabs.
+
+  +in -out    forest        | road                | sea
+  2027-01-04        ^^^  >o<|                     |>o< ~~ ~    - ___/[][]\\______
+  +300 -300   ^^^   ^   ^>o<|          :          |>o<~   ~~   = [=(O)=====(O)=>
+  clear       ^   ^         |                     |      ~   "Havana by lunch!"
+  2027-01-05           ^^^  |                     | ~            - ___/[][]\\______
+  +0 -0          ^^^   ^   ^|          :          | ~~ ~         = [=(O)=====(O)=>
+  clear      ^   ^   ^      |                     |~   ~~ ~  "Listen to her purr."
+  2027-01-06 >o<>o<>o<>o<>o<|      >o<>o<>o<>o<>o<|>o<~   ~~       ___/[][]\\>o<___
+  +2500 -400 >o<>o<>o<>o<>o<|         >o<>o<>o<>o<|>o<   ~         [=(O)=====(O)=>
+  2100 left  >o<>o<>o<>o<>o<|         >o<>o<>o<>o<|>o<       "Five minutes, tops."
+
+  2,800 crabs arrived: 700 in the sea, 2,100 on the road.
+  At 400 a day, the sedan moved on 2 of 3 days.
+  Longest jam: 1 day so far, from 2027-01-06, when 2,500 crabs arrived.
+  Within 3 days: 700 crossed on time (100%) and 0 crossed late.
+  Still on the road: 1,200 will cross on time and 900 late, the last in 6 days.
+  Longest wait: 6 days, for crabs from 2027-01-06.
+  Smallest daily pace with no crab late: 625
+  Smallest daily pace that would have kept him moving: 2,500
+  """
+
+test "a spike on the last day can't hide" with scenarios {
+  with_tool(() => {
+    scenarios.write_file("orders.csv", "2027-01-04,300\n2027-01-05,0\n2027-01-06,2500\n")
+    run = run_command("--within 3 --pace 400 orders.csv")
+    expect run == CommandResult { stdout: "{last_day_spike_chart}\n" }
+  })
+}
+
+const no_pace_chart = """
+  CRABS ON THE ROAD
+  >o< came today   >#< waited overnight   >!< late   Each is 1 crab.
+
+  +in -out  forest        | road                | sea
+  day 1           ^^^  >o<|                  >o<|~   ~~ ~    ___/[][]\\>o<___
+  +2 -0     ^^^   ^   ^>o<|          :       >o<|   ~   ~~   [=(O)=====(O)=>
+  2 left    ^   ^         |                     |      ~   "Five minutes, tops."
+  day 2              ^^^  |                  >!<| ~          ___/[][]\\>#<>#<
+  +0 -0        ^^^   ^   ^|          :       >!<| ~~ ~       [=(O)=====(O)=>
+  2/2 late ^   ^   ^      |                     |~   ~~ ~  "The horn is no use."
+  day 3      ^         >o<|               >o<>!<|   ~   ~~   >o</[][]\\>#<>#<
+  +3 -0           ^^^  >o<|          :    >o<>!<|      ~     [=(O)=====(O)=>
+  2/5 late  ^^^   ^   ^>o<|                  >o<| ~        "A peso each to go."
+
+  5 crabs arrived: 0 in the sea, 5 on the road.
+  At 0 a day, the sedan moved on 0 of 3 days.
+  Longest jam: 3 days so far, from day 1, when 2 crabs arrived.
+  Within 1 day: 0 crossed on time and 0 crossed late.
+  Still on the road: 5 will never cross.
+  Smallest daily pace with no crab late: 2
+  Smallest daily pace that would have kept him moving: 3
+  """
+
+test "at a pace of 0, crabs grow late and never cross" with scenarios {
+  with_tool(() => {
+    run = run_command("--within 1 --pace 0", input: "2 0 3\n")
+    expect run == CommandResult { stdout: "{no_pace_chart}\n" }
+  })
+}
+
+const kept_promise_chart = """
+  CRABS ON THE ROAD
+  >o< came today   >#< waited overnight   >!< late   Each is 1 crab.
+
+  +in -out  forest        | road                | sea
+  day 1           ^^>o<>o<|                     |>o<>o< ~    - ___/[][]\\______
+  +5 -5     ^^^   ^ >o<>o<|          :          |>o<>o< ~~   = [=(O)=====(O)=>
+  clear     ^   ^      >o<|                     |>o<   ~   "Havana by lunch!"
+  day 2              ^^^  |                     | ~            - ___/[][]\\______
+  +0 -0        ^^^   ^   ^|          :          | ~~ ~         = [=(O)=====(O)=>
+  clear    ^   ^   ^      |                     |~   ~~ ~  "Listen to her purr."
+  day 3      ^      >o<>o<|                     |>o<>o< ~~ - ___/[][]\\______
+  +4 -4           ^^^  >o<|          :          |>o<   ~   = [=(O)=====(O)=>
+  clear     ^^^   ^   ^>o<|                     |>o<       "What a coast."
+
+  9 crabs arrived: 9 in the sea, 0 on the road.
+  At 5 a day, the sedan moved on 3 of 3 days.
+  Within 2 days: 9 crossed on time (100%) and 0 crossed late.
+  Smallest daily pace with no crab late: 2
+  Smallest daily pace that would have kept him moving: 5
+  """
+
+test "a promise that's kept has no wait to name" with scenarios {
+  with_tool(() => {
+    run = run_command("--within 2 --pace 5", input: "5 0 4\n")
+    expect run == CommandResult { stdout: "{kept_promise_chart}\n" }
+  })
+}
+
+const long_wait_chart = """
+  CRABS ON THE ROAD
+  >o< came today   >#< waited overnight   >!< late   Each is up to 200,000,000,000 crabs.
+
+  +in -out            forest        | road                | sea
+  day 1              >o<>o<>o<>o<>o<|      >o<>o<>o<>o<>o<|>o< ~~ ~    ___/[][]\\>o<___
+  +3000000000000 -1  >o<>o<>o<>o<>o<|      >o<>o<>o<>o<>o<|   ~   ~~   [=(O)=====(O)=>
+  2999999999999 left >o<>o<>o<>o<>o<|      >o<>o<>o<>o<>o<|      ~   "Five minutes, tops."
+
+  3,000,000,000,000 crabs arrived: 1 in the sea, 2,999,999,999,999 on the road.
+  At 1 a day, the sedan moved on 0 of 1 day.
+  Longest jam: 1 day so far, from day 1, when 3,000,000,000,000 crabs arrived.
+  Within 1,000,000,000,000 days: 1 crossed on time (100%) and 0 crossed late.
+  Still on the road: 1,000,000,000,000 will cross on time and 1,999,999,999,999 late, the last in 2,999,999,999,999 days.
+  Longest wait: 2,999,999,999,999 days, for crabs from day 1.
+  Smallest daily pace with no crab late: 3
+  Smallest daily pace that would have kept him moving: 3,000,000,000,000
+  """
+
+test "a wait of trillions of days is exact" with scenarios {
+  with_tool(() => {
+    run = run_command("--within 1000000000000 --pace 1", input: "3000000000000\n")
+    expect run == CommandResult { stdout: "{long_wait_chart}\n" }
+  })
+}

@@ -31,6 +31,21 @@ awk 'BEGIN { print 100000; for (day = 2; day <= 100000; day++) print 1 }' > long
 expect_line '199,999 crabs arrived: 199,999 in the sea, 0 on the road.'
 expect_line 'Longest jam: 99,998 days, from day 1, when 100,000 crabs arrived.'
 
+# The pace that it suggests for a promise leaves no crab late, and one less doesn't.
+promise_line='Smallest daily pace with no crab late:'
+"$PROGRAM" --sample --within 2 --pace 15 > out
+expect_line "$promise_line 15"
+expect_line 'Within 2 days: 159 crossed on time (100%) and 0 crossed late.'
+"$PROGRAM" --sample --within 2 --pace 14 > out
+expect_line 'Within 2 days: 158 crossed on time (99%) and 1 crossed late.'
+
+# A million days end with the largest total, which makes the longest search for a pace.
+awk 'BEGIN { for (day = 1; day < 1000000; day++) print 1; print "9223372036853775808" }' > million
+"$PROGRAM" --pace 1 --within 1 million | tail > out
+expect_line 'Within 1 day: 1,000,000 crossed on time (100%) and 0 crossed late.'
+expect_line 'Longest wait: 9,223,372,036,853,775,807 days, for crabs from day 1000000.'
+expect_line "$promise_line 4,611,686,018,426,887,904"
+
 # A bad line stops it before anything is drawn.
 code=0
 printf 'Mon 4\nTue lots\n' | "$PROGRAM" --pace 3 > out 2> err || code=$?
