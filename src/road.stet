@@ -45,6 +45,20 @@ pub spec fn left_after(days: [Day]) -> Int {
   if days.last() is some(day) { day.yellow + day.red } else { 0 }
 }
 
+// How many crabs arrive in the first `days` days. None come after the last count.
+pub spec fn arrived_by(arrivals: [Count], days: Int) -> Int {
+  arrivals[..max(min(days, arrivals.size), 0)].sum()
+}
+
+// How many cross in the first `days` days, which may run past the last count. They cross in order
+// of arrival, so these are the first to have arrived.
+pub spec fn crossed_by(arrivals: [Count], pace: Count, days: Int) -> Int {
+  claim 0 <= result <= arrived_by(arrivals, days)
+
+  if days <= 0 { return 0 }
+  min(crossed_by(arrivals, pace, days - 1) + pace, arrived_by(arrivals, days))
+}
+
 // Plays out the days on a road that starts empty. `within` is how many days a crab may wait, if
 // that was promised.
 pub fn play(arrivals: [Count], pace: Count, within: Count? = none) -> List<Day> {
@@ -60,10 +74,28 @@ pub fn play(arrivals: [Count], pace: Count, within: Count? = none) -> List<Day> 
     arrivals[..n].sum() == result[..n].sum(day => day.crossed) + left_after(result[..n])
   }
 
+  claim every n in 0..=result.size {
+    left_after(result[..n]) == arrived_by(arrivals, n) - crossed_by(arrivals, pace, n)
+  }
+
+  // The late crabs are those that arrived `within` or more days ago, and haven't crossed.
+  claim every i in 0..result.size {
+    result[i].late
+      == if within is some(allowed) {
+        max(arrived_by(arrivals, i + 1 - allowed) - crossed_by(arrivals, pace, i + 1), 0)
+      } else {
+        0
+      }
+  }
+
   var days = List<Day>(), overnight: Count = 0
   var not_due: Count = 0  // These arrived too lately to be late, wherever they are now.
   for at, arrived in arrivals {
     invariant days.size == at and overnight == left_after(days)
+    invariant overnight == arrived_by(arrivals, at) - crossed_by(arrivals, pace, at)
+    invariant if within is some(allowed) {
+      not_due == arrived_by(arrivals, at) - arrived_by(arrivals, at - allowed)
+    }
 
     var day = pass_day(overnight, arrived, pace)
     overnight = day.waiting()
@@ -77,6 +109,13 @@ pub fn play(arrivals: [Count], pace: Count, within: Count? = none) -> List<Day> 
   }
 
   days
+}
+
+pub proof fn promise_changes_no_crossing(arrivals: [Count], pace: Count, within: Count) {
+  require arrivals.sum() <= Int.max_value()
+  claim every i in 0..arrivals.size {
+    Day { ..play(arrivals, pace, within)[i], late: 0 } == play(arrivals, pace)[i]
+  }
 }
 
 // The smallest pace that leaves the road empty at every dusk. An empty road carries nothing over,
