@@ -54,6 +54,7 @@ claim every crabs: Count {
 // Draws one row of the strip for the day at position `at`.
 pub fn strip_row(day: Day, at: Int, level: Int, per_crab: Scale) -> Row {
   proved require scale.fits(day, per_crab) and 0 <= level < rows_per_day
+  proved require day.late <= day.yellow + day.red
 
   // Each of these four colors is used for one group of crabs, and for nothing else.
   claim result.in_ink(:yellow) == width_at(level, drawn(day.arrived, per_crab))
@@ -62,6 +63,15 @@ pub fn strip_row(day: Day, at: Int, level: Int, per_crab: Scale) -> Row {
     == width_at(level, drawn(day.red, per_crab) + drawn(day.yellow, per_crab))
   claim result.in_ink(:white) == width_at(level, drawn(day.crossed, per_crab))
 
+  // Each late crab's face has one exclamation mark.
+  spec late_red = drawn(min(day.late, day.red), per_crab)
+  spec late_yellow = drawn(max(day.late - day.red, 0), per_crab)
+  spec red = drawn(day.red, per_crab)
+  claim block_width * result.marks_on(:red) == width_at(level, late_red)
+  claim block_width * result.marks_on(:yellow)
+    == width_at(level, red + late_yellow) - width_at(level, red)
+
+  prove late_red <= red and late_yellow <= drawn(day.yellow, per_crab)
   var row = Row()
   line = at * rows_per_day + level
 
@@ -70,6 +80,7 @@ pub fn strip_row(day: Day, at: Int, level: Int, per_crab: Scale) -> Row {
     invariant row.in_ink(:yellow)
       == max(width_at(level, drawn(day.arrived, per_crab)) - block_width * column, 0)
     invariant row.on_ground(:red) == 0 and row.on_ground(:yellow) == 0 and row.in_ink(:white) == 0
+    invariant row.marks_on(:red) == 0 and row.marks_on(:yellow) == 0
 
     if place(column, level) < drawn(day.arrived, per_crab) {
       Crab.marching.draw(edit row)
@@ -89,6 +100,12 @@ pub fn strip_row(day: Day, at: Int, level: Int, per_crab: Scale) -> Row {
         - block_width * column,
       0,
     )
+
+    invariant block_width * row.marks_on(:red)
+      == max(width_at(level, late_red) - block_width * column, 0)
+    invariant block_width * row.marks_on(:yellow)
+      == max(width_at(level, red + late_yellow) - block_width * column, 0)
+        - max(width_at(level, red) - block_width * column, 0)
 
     if crab_on_road(day, place(column, level), per_crab) is some(crab) {
       crab.draw(edit row)

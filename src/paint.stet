@@ -28,6 +28,14 @@ pub spec fn Row.on_ground(self, color: Color) -> Int {
   @spans.sum(span => if span.style.ground == color { span.text.size } else { 0 })
 }
 
+// How many exclamation marks stand on a color.
+pub spec fn Row.marks_on(self, color: Color) -> Int {
+  opaque
+  @spans.sum(span => if span.style.ground == color { marks_in(span.text.bytes) } else { 0 })
+}
+
+pub spec fn marks_in(text: [u8]) -> Int { text.count(letter => letter == '!') }
+
 pub spec fn Row.is_plain(self) -> Bool {
   every span in @spans { span.style == Style {} }
 }
@@ -37,6 +45,7 @@ const reset = "\u{1b}[0m"
 pub fn Row.new() -> Row {
   claim result.letters().is_empty()
   claim every color: Color { result.in_ink(color) == 0 and result.on_ground(color) == 0 }
+  claim every color: Color { result.marks_on(color) == 0 }
 
   Row {}
 }
@@ -59,6 +68,11 @@ pub fn Row.add(edit self, text: Str, style: Style = Style {}) {
   claim every color: Color {
     @on_ground(color)
       == (old self).on_ground(color) + if style.ground == color { text.size } else { 0 }
+  }
+
+  claim every color: Color {
+    @marks_on(color)
+      == (old self).marks_on(color) + if style.ground == color { marks_in(text.bytes) } else { 0 }
   }
 
   if text.is_empty() { return }
