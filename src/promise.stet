@@ -3,15 +3,44 @@
 // A crab that's on the road at dusk has only to wait its turn, since later arrivals queue behind it
 // and the whole pace is spent each day until it crosses. So its wait follows from its place in the
 // queue, and the days after the chart's last never have to be played out.
-import ./road { Count, Day }
+import ./road { Count, Day, arrived_by, crossed_by }
 
 // How many of a group of crabs cross on time, and how many late.
 pub data Split { on_time: Count, late: Count }
 
 pub data Tally { in_sea: Split, on_road: Split }
 
+// Whether the crabs of the day at position `at`, and all before them, cross within `wait` days of
+// it.
+spec fn is_across(arrivals: [Count], pace: Count, at: Int, wait: Int) -> Bool {
+  crossed_by(arrivals, pace, at + 1 + wait) >= arrived_by(arrivals, at + 1)
+}
+
+// Whether every crab crosses, and none waits for more than `within` days.
+spec fn is_kept(arrivals: [Count], pace: Count, within: Int) -> Bool {
+  every at in 0..arrivals.size { is_across(arrivals, pace, at, within) }
+}
+
+// Of the crabs that have arrived by some dusk, the whole pace crosses each day until none is left.
+proof fn queue_drains(arrivals: [Count], pace: Count, days: Int, more: Int) {
+  require days >= 0 and more >= 0
+  claim min(crossed_by(arrivals, pace, days + more), arrived_by(arrivals, days))
+    == min(crossed_by(arrivals, pace, days) + pace * more, arrived_by(arrivals, days))
+
+  if more > 0 { queue_drains(arrivals, pace, days, more - 1) }
+}
+
+proof fn faster_is_never_behind(arrivals: [Count], slow: Count, fast: Count, days: Int) {
+  require slow <= fast
+  claim crossed_by(arrivals, slow, days) <= crossed_by(arrivals, fast, days)
+
+  if days > 0 { faster_is_never_behind(arrivals, slow, fast, days - 1) }
+}
+
 // How many of a queue are still on the road `days` later.
 fn still_waiting(queue: Count, pace: Count, days: Count) -> Count {
+  claim result == max(queue - pace * days, 0)
+
   cleared = pace.checked_mul(days) else return 0  // That's more than any queue.
   max(queue - cleared, 0)
 }
@@ -64,8 +93,14 @@ pub fn longest_wait(days: [Day], pace: Count) -> Wait? {
 // Whether every crab crosses on time. The search below asks up to 63 times, so this keeps only the
 // size of the queue, where road.play would keep each day.
 fn is_fast_enough(arrivals: [Count], pace: Count, within: Count) -> Bool {
+  claim result == is_kept(arrivals, pace, within)
+
   var queue: Count = 0
-  for arrived in arrivals {
+  for at, arrived in arrivals {
+    invariant queue == arrived_by(arrivals, at) - crossed_by(arrivals, pace, at)
+    invariant every earlier in 0..at { is_across(arrivals, pace, earlier, within) }
+
+    proof queue_drains(arrivals, pace, at + 1, within)
     queue = max(queue + arrived - pace, 0)
     if still_waiting(queue, pace, within) > 0 { return false }
   }
@@ -76,11 +111,60 @@ fn is_fast_enough(arrivals: [Count], pace: Count, within: Count) -> Bool {
 // The smallest pace at which no crab is late. One that keeps the road empty is fast enough, so the
 // search starts from there.
 pub fn smallest_pace(arrivals: [Count], within: Count) -> Count {
+  claim every pace: Count { is_kept(arrivals, pace, within) == (pace >= result) }
+  claim (result == 0) == (arrivals.sum() == 0)
+
   var low: Count = 0, high = road.smallest_pace(arrivals)
+  proof busiest_day_is_enough(arrivals, high, within)
   while low < high {
+    invariant low <= high and is_kept(arrivals, high, within)
+    invariant low == 0 or not is_kept(arrivals, low - 1, within)
+
     middle = low + (high - low) / 2
     if is_fast_enough(arrivals, middle, within) { high = middle } else { low = middle + 1 }
   }
 
+  prove every pace: Count { is_kept(arrivals, pace, within) == (pace >= high) } by {
+    if pace >= high {
+      faster_keeps_it(arrivals, high, pace, within)
+    } else {
+      faster_keeps_it(arrivals, pace, high - 1, within)
+    }
+  }
+
+  proof standing_still(arrivals, within)
   high
+}
+
+proof fn standing_still(arrivals: [Count], within: Count) {
+  claim if is_kept(arrivals, 0, within) { arrivals.sum() == 0 }
+
+  prove every days in 0..=arrivals.size + within { crossed_by(arrivals, 0, days) == 0 }
+  prove if arrivals.size > 0 and is_kept(arrivals, 0, within) {
+    is_across(arrivals, 0, arrivals.size - 1, within)
+  }
+}
+
+proof fn faster_keeps_it(arrivals: [Count], slow: Count, fast: Count, within: Count) {
+  require slow <= fast
+  claim if is_kept(arrivals, slow, within) { is_kept(arrivals, fast, within) }
+
+  prove every at in 0..arrivals.size {
+    if is_across(arrivals, slow, at, within) { is_across(arrivals, fast, at, within) }
+  } by {
+    faster_is_never_behind(arrivals, slow, fast, at + 1 + within)
+  }
+}
+
+proof fn busiest_day_is_enough(arrivals: [Count], pace: Count, within: Count) {
+  require every count in arrivals { count <= pace }
+  claim is_kept(arrivals, pace, within)
+
+  prove every days in 0..=arrivals.size {
+    crossed_by(arrivals, pace, days) == arrived_by(arrivals, days)
+  }
+
+  prove every at in 0..arrivals.size { is_across(arrivals, pace, at, within) } by {
+    queue_drains(arrivals, pace, at + 1, within)
+  }
 }
