@@ -10,6 +10,8 @@ pub data Split { on_time: Count, late: Count }
 
 pub data Tally { in_sea: Split, on_road: Split }
 
+pub spec fn arrivals_of(days: [Day]) -> [Count] { days.map(day => day.arrived) }
+
 // Whether the crabs of the day at position `at`, and all before them, cross within `wait` days of
 // it.
 spec fn is_across(arrivals: [Count], pace: Count, at: Int, wait: Int) -> Bool {
@@ -19,6 +21,26 @@ spec fn is_across(arrivals: [Count], pace: Count, at: Int, wait: Int) -> Bool {
 // Whether every crab crosses, and none waits for more than `within` days.
 spec fn is_kept(arrivals: [Count], pace: Count, within: Int) -> Bool {
   every at in 0..arrivals.size { is_across(arrivals, pace, at, within) }
+}
+
+// How many of the crabs of the day at position `at` cross in the first `days` days.
+spec fn crossed_of(arrivals: [Count], pace: Count, at: Int, days: Int) -> Int {
+  max(
+    min(crossed_by(arrivals, pace, days), arrived_by(arrivals, at + 1)) - arrived_by(arrivals, at),
+    0,
+  )
+}
+
+// How many of the crabs of the first `days` days cross late, and do so after the last count if
+// `is_on_road`, or else by then.
+spec fn late_of(arrivals: [Count], pace: Count, within: Count, days: Int, is_on_road: Bool) -> Int {
+  if days <= 0 { return 0 }
+  at = days - 1
+  on_time = crossed_of(arrivals, pace, at, at + 1 + within)
+  in_sea = crossed_of(arrivals, pace, at, arrivals.size)
+  all = arrived_by(arrivals, at + 1) - arrived_by(arrivals, at)
+  late = if is_on_road { all - max(on_time, in_sea) } else { max(in_sea - on_time, 0) }
+  late_of(arrivals, pace, within, at, is_on_road) + late
 }
 
 // Of the crabs that have arrived by some dusk, the whole pace crosses each day until none is left.
@@ -48,9 +70,25 @@ fn still_waiting(queue: Count, pace: Count, days: Count) -> Count {
 // Sorts every crab by where it is at the end, and by whether it's late. Those on the road go on
 // crossing at the same pace.
 pub fn tally(days: [Day], pace: Count, within: Count) -> Tally {
+  spec arrivals = arrivals_of(days)
+  proved require road.is_played(days, arrivals, pace)
+
+  // Every crab is counted once.
+  claim result.in_sea.on_time + result.in_sea.late == crossed_by(arrivals, pace, days.size)
+  claim result.on_road.on_time + result.on_road.late
+    == arrivals.sum() - crossed_by(arrivals, pace, days.size)
+
+  claim result.in_sea.late == late_of(arrivals, pace, within, days.size, is_on_road: false)
+  claim result.on_road.late == late_of(arrivals, pace, within, days.size, is_on_road: true)
+
   in_sea = days.sum(day => day.crossed)
   var arrived: Count = 0, late_in_sea: Count = 0, late_on_road: Count = 0
-  for day in days {
+  for at, day in days {
+    invariant arrived == arrived_by(arrivals, at)
+    invariant late_in_sea == late_of(arrivals, pace, within, at, is_on_road: false)
+    invariant late_on_road == late_of(arrivals, pace, within, at, is_on_road: true)
+
+    proof queue_drains(arrivals, pace, at + 1, within)
     arrived += day.arrived
 
     // Both of these groups are the last of the day's arrivals, so one lies within the other.
@@ -69,6 +107,7 @@ pub fn tally(days: [Day], pace: Count, within: Count) -> Tally {
 // How many days after `day` the last of the crabs that it left on the road crosses.
 pub fn days_to_clear(day: Day, pace: Count) -> Count {
   proved require pace > 0
+  claim pace * (result - 1) < day.yellow + day.red <= pace * result
 
   day.waiting().ceil_div(pace)
 }
@@ -78,16 +117,52 @@ pub data Wait { days: Count, since: Int }
 
 // The earliest day wins a tie. It's none if no crab waits overnight.
 pub fn longest_wait(days: [Day], pace: Count) -> Wait? {
-  proved require pace > 0
+  spec arrivals = arrivals_of(days)
+  proved require pace > 0 and road.is_played(days, arrivals, pace)
+  claim (result is none) == is_kept(arrivals, pace, 0)
+
+  // No crab waits longer, some crab of that day waits that long, and none of an earlier day does.
+  claim if result is some(wait) {
+    is_kept(arrivals, pace, wait.days)
+      and 0 <= wait.since < days.size
+      and arrivals[wait.since] > 0
+      and not is_across(arrivals, pace, wait.since, wait.days - 1)
+      and every at in 0..wait.since { is_across(arrivals, pace, at, wait.days - 1) }
+  }
 
   // A day that brings no crabs can't win, since the day before it left a longer queue.
   var longest: Wait? = none
   for at, day in days {
+    invariant every earlier in 0..at {
+      days[earlier].yellow + days[earlier].red <= pace * (longest?.days else 0)
+    }
+
+    invariant if longest is some(best) {
+      0 <= best.since < at
+        and best.days > 0
+        and days[best.since].yellow + days[best.since].red > pace * (best.days - 1)
+        and every earlier in 0..best.since {
+          days[earlier].yellow + days[earlier].red <= pace * (best.days - 1)
+        }
+    }
+
     wait = days_to_clear(day, pace)
     if wait > (longest?.days else 0) { longest = Wait { days: wait, since: at } }
   }
 
+  spec most = longest?.days else 0
+  proof waits_follow_queues(days, arrivals, pace, most)
+  proof waits_follow_queues(days, arrivals, pace, max(most - 1, 0))
   longest
+}
+
+proof fn waits_follow_queues(days: [Day], arrivals: [Count], pace: Count, wait: Int) {
+  require wait >= 0 and road.is_played(days, arrivals, pace)
+  claim every at in 0..days.size {
+    is_across(arrivals, pace, at, wait) == (days[at].yellow + days[at].red <= pace * wait)
+  } by {
+    queue_drains(arrivals, pace, at + 1, wait)
+  }
 }
 
 // Whether every crab crosses on time. The search below asks up to 63 times, so this keeps only the

@@ -59,6 +59,17 @@ pub spec fn crossed_by(arrivals: [Count], pace: Count, days: Int) -> Int {
   min(crossed_by(arrivals, pace, days - 1) + pace, arrived_by(arrivals, days))
 }
 
+// Whether `days` have the arrivals, the backlogs and the total in the sea that they should.
+pub spec fn is_played(days: [Day], arrivals: [Count], pace: Count) -> Bool {
+  days.size == arrivals.size
+    and days.sum(day => day.crossed) == crossed_by(arrivals, pace, days.size)
+    and every at in 0..days.size {
+      days[at].arrived == arrivals[at]
+        and days[at].yellow + days[at].red
+          == arrived_by(arrivals, at + 1) - crossed_by(arrivals, pace, at + 1)
+    }
+}
+
 // Plays out the days on a road that starts empty. `within` is how many days a crab may wait, if
 // that was promised.
 pub fn play(arrivals: [Count], pace: Count, within: Count? = none) -> List<Day> {
@@ -77,6 +88,8 @@ pub fn play(arrivals: [Count], pace: Count, within: Count? = none) -> List<Day> 
   claim every n in 0..=result.size {
     left_after(result[..n]) == arrived_by(arrivals, n) - crossed_by(arrivals, pace, n)
   }
+
+  claim is_played(result, arrivals, pace)
 
   // The late crabs are those that arrived `within` or more days ago, and haven't crossed.
   claim every i in 0..result.size {

@@ -99,6 +99,9 @@ pub fn promise_lines(
   pace: Count,
   within: Count,
 ) -> List<Text> {
+  proved require road.is_played(days, arrivals, pace)
+
+  prove promise.arrivals_of(days) == arrivals
   tally = promise.tally(days, pace, within)
   var result: List<Text> = [sea_report(tally.in_sea, within)]
   if days.last() is some(last) and not last.is_clear() {
