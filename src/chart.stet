@@ -49,6 +49,14 @@ pub fn draw<E>(crabs: Migration, pace: Count, within: Count?, print: fn(Row) fai
       and labels == crabs.labels.map(label => shown_label(label))
   } except [print]
 
+  claim before summary.promise_lines(arrivals, labels, days, its_pace, allowed) {
+    arrivals == crabs.arrivals
+      and days == played
+      and its_pace == pace
+      and within == allowed
+      and labels == crabs.labels.map(label => shown_label(label))
+  } except [print]
+
   days = road.play(crabs.arrivals, pace, within)
   per_crab = scale.choose(days)
   labels = crabs.labels.map(label => shown_label(label))

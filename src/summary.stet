@@ -101,6 +101,21 @@ pub fn promise_lines(
 ) -> List<Text> {
   proved require road.is_played(days, arrivals, pace)
 
+  // These are given letter for letter too.
+  spec left = road.left_after(days)
+  spec has_wait = pace > 0 and promise.longest_wait(days, pace) is not none
+  claim result.size == 2 + (if left > 0 { 1 } else { 0 }) + (if has_wait { 1 } else { 0 })
+  claim result[0] == sea_line(promise.tally(days, pace, within).in_sea, within)
+  claim if left > 0 {
+    result[1] == road_line(promise.tally(days, pace, within).on_road, left, pace)
+  }
+
+  claim if pace > 0 and promise.longest_wait(days, pace) is some(wait) {
+    result[result.size - 2] == wait_line(wait.days, labels[wait.since])
+  }
+
+  claim result[result.size - 1] == kept_line(promise.smallest_pace(arrivals, within))
+
   prove promise.arrivals_of(days) == arrivals
   tally = promise.tally(days, pace, within)
   var result: List<Text> = [sea_report(tally.in_sea, within)]
@@ -118,6 +133,8 @@ pub fn promise_lines(
 }
 
 fn sea_report(crabs: Split, within: Count) -> Text {
+  claim result == sea_line(crabs, within)
+
   // There's no percentage of no crabs.
   percent = crabs.on_time.mul_div(100, crabs.on_time + crabs.late, :floor)
   share = if percent is some(figure) { " ({figure}%)" } else { "" }
@@ -127,6 +144,8 @@ fn sea_report(crabs: Split, within: Count) -> Text {
 }
 
 fn road_report(crabs: Split, last: Day, pace: Count) -> Text {
+  claim result == road_line(crabs, last.yellow + last.red, pace)
+
   if pace == 0 {
     return "Still on the road: {last.waiting().with_commas()} will never cross."
   }
@@ -179,6 +198,41 @@ spec fn jam_line(days: Int, is_ongoing: Bool, label: [u8], arrived: Int) -> [u8]
     + ", when "
     + amount(arrived, "crab")
     + " arrived."
+}
+
+spec fn sea_line(crabs: Split, within: Int) -> [u8] {
+  all = crabs.on_time + crabs.late
+  "Within "
+    + amount(within, "day")
+    + ": "
+    + decimal_with_commas(crabs.on_time)
+    + " crossed on time"
+    + (if all == 0 { "" } else { " (" + decimal(100 * crabs.on_time / all) + "%)" })
+    + " and "
+    + decimal_with_commas(crabs.late)
+    + " crossed late."
+}
+
+spec fn road_line(crabs: Split, left: Int, pace: Count) -> [u8] {
+  if pace == 0 {
+    return "Still on the road: " + decimal_with_commas(left) + " will never cross."
+  }
+
+  "Still on the road: "
+    + decimal_with_commas(crabs.on_time)
+    + " will cross on time and "
+    + decimal_with_commas(crabs.late)
+    + " late, the last in "
+    + amount((left + pace - 1) / pace, "day")
+    + "."
+}
+
+spec fn wait_line(days: Int, label: [u8]) -> [u8] {
+  "Longest wait: " + amount(days, "day") + ", for crabs from " + label + "."
+}
+
+spec fn kept_line(pace: Int) -> [u8] {
+  "Smallest daily pace with no crab late: " + decimal_with_commas(pace)
 }
 
 pub spec fn pace_line(pace: Int) -> [u8] {

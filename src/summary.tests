@@ -117,11 +117,11 @@ test "an empty road gets no line" {
   expect not promise_of("9 0", 5, 0).any(line => line.starts_with("Still"))
 }
 
-fn wait_line(counts: Str, pace: Count) -> Text? {
+fn longest_wait_of(counts: Str, pace: Count) -> Text? {
   promise_of(counts, pace, 1).filter(line => line.starts_with("Longest wait")).first()
 }
 
-test wait_line {
+test longest_wait_of {
   "0 6 0 10 0", 5 => "Longest wait: 1 day, for crabs from day 2."
   "6 0 5000", 1   => "Longest wait: 5,003 days, for crabs from day 3."
   "5 0 4", 5      => none
