@@ -71,7 +71,8 @@ fn still_waiting(queue: Count, pace: Count, days: Count) -> Count {
 // crossing at the same pace.
 pub fn tally(days: [Day], pace: Count, within: Count) -> Tally {
   spec arrivals = arrivals_of(days)
-  proved require road.is_played(days, arrivals, pace)
+  proved require road.is_played(days, arrivals, pace) and arrivals.sum() <= Int.max_value()
+  claim never panics
 
   // Every crab is counted once.
   claim result.in_sea.on_time + result.in_sea.late == crossed_by(arrivals, pace, days.size)
@@ -81,12 +82,17 @@ pub fn tally(days: [Day], pace: Count, within: Count) -> Tally {
   claim result.in_sea.late == late_of(arrivals, pace, within, days.size, is_on_road: false)
   claim result.on_road.late == late_of(arrivals, pace, within, days.size, is_on_road: true)
 
+  prove every n in 0..=days.size {
+    0 <= days[..n].sum(day => day.crossed) <= days.sum(day => day.crossed) <= Int.max_value()
+  }
+
   in_sea = days.sum(day => day.crossed)
   var arrived: Count = 0, late_in_sea: Count = 0, late_on_road: Count = 0
   for at, day in days {
     invariant arrived == arrived_by(arrivals, at)
     invariant late_in_sea == late_of(arrivals, pace, within, at, is_on_road: false)
     invariant late_on_road == late_of(arrivals, pace, within, at, is_on_road: true)
+    invariant late_in_sea <= min(arrived, in_sea) and late_on_road <= max(arrived - in_sea, 0)
 
     proof queue_drains(arrivals, pace, at + 1, within)
     arrived += day.arrived
@@ -119,6 +125,8 @@ pub data Wait { days: Count, since: Int }
 pub fn longest_wait(days: [Day], pace: Count) -> Wait? {
   spec arrivals = arrivals_of(days)
   proved require pace > 0 and road.is_played(days, arrivals, pace)
+  proved require arrivals.sum() <= Int.max_value()
+  claim never panics
   claim (result is none) == is_kept(arrivals, pace, 0)
 
   // No crab waits longer, some crab of that day waits that long, and none of an earlier day does.
@@ -168,6 +176,8 @@ proof fn waits_follow_queues(days: [Day], arrivals: [Count], pace: Count, wait: 
 // Whether every crab crosses on time. The search below asks up to 63 times, so this keeps only the
 // size of the queue, where road.play would keep each day.
 fn is_fast_enough(arrivals: [Count], pace: Count, within: Count) -> Bool {
+  proved require arrivals.sum() <= Int.max_value()
+  claim never panics
   claim result == is_kept(arrivals, pace, within)
 
   var queue: Count = 0
@@ -186,6 +196,8 @@ fn is_fast_enough(arrivals: [Count], pace: Count, within: Count) -> Bool {
 // The smallest pace at which no crab is late. One that keeps the road empty is fast enough, so the
 // search starts from there.
 pub fn smallest_pace(arrivals: [Count], within: Count) -> Count {
+  proved require arrivals.sum() <= Int.max_value()
+  claim never panics
   claim every pace: Count { is_kept(arrivals, pace, within) == (pace >= result) }
   claim (result == 0) == (arrivals.sum() == 0)
 

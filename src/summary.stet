@@ -99,7 +99,7 @@ pub fn promise_lines(
   pace: Count,
   within: Count,
 ) -> List<Text> {
-  proved require road.is_played(days, arrivals, pace)
+  proved require road.is_played(days, arrivals, pace) and arrivals.sum() <= Int.max_value()
 
   // These are given letter for letter too.
   spec left = road.left_after(days)
