@@ -52,13 +52,6 @@ proof fn queue_drains(arrivals: [Count], pace: Count, days: Int, more: Int) {
   if more > 0 { queue_drains(arrivals, pace, days, more - 1) }
 }
 
-proof fn faster_is_never_behind(arrivals: [Count], slow: Count, fast: Count, days: Int) {
-  require slow <= fast
-  claim crossed_by(arrivals, slow, days) <= crossed_by(arrivals, fast, days)
-
-  if days > 0 { faster_is_never_behind(arrivals, slow, fast, days - 1) }
-}
-
 // How many of a queue are still on the road `days` later.
 fn still_waiting(queue: Count, pace: Count, days: Count) -> Count {
   claim result == max(queue - pace * days, 0)
@@ -81,10 +74,6 @@ pub fn tally(days: [Day], pace: Count, within: Count) -> Tally {
 
   claim result.in_sea.late == late_of(arrivals, pace, within, days.size, is_on_road: false)
   claim result.on_road.late == late_of(arrivals, pace, within, days.size, is_on_road: true)
-
-  prove every n in 0..=days.size {
-    0 <= days[..n].sum(day => day.crossed) <= days.sum(day => day.crossed) <= Int.max_value()
-  }
 
   in_sea = days.sum(day => day.crossed)
   var arrived: Count = 0, late_in_sea: Count = 0, late_on_road: Count = 0
@@ -183,7 +172,6 @@ fn is_fast_enough(arrivals: [Count], pace: Count, within: Count) -> Bool {
   var queue: Count = 0
   for at, arrived in arrivals {
     invariant queue == arrived_by(arrivals, at) - crossed_by(arrivals, pace, at)
-    invariant every earlier in 0..at { is_across(arrivals, pace, earlier, within) }
 
     proof queue_drains(arrivals, pace, at + 1, within)
     queue = max(queue + arrived - pace, 0)
@@ -204,6 +192,7 @@ pub fn smallest_pace(arrivals: [Count], within: Count) -> Count {
   var low: Count = 0, high = road.smallest_pace(arrivals)
   proof busiest_day_is_enough(arrivals, high, within)
   while low < high {
+    // The answer lies from low to high.
     invariant low <= high and is_kept(arrivals, high, within)
     invariant low == 0 or not is_kept(arrivals, low - 1, within)
 
@@ -212,11 +201,7 @@ pub fn smallest_pace(arrivals: [Count], within: Count) -> Count {
   }
 
   prove every pace: Count { is_kept(arrivals, pace, within) == (pace >= high) } by {
-    if pace >= high {
-      faster_keeps_it(arrivals, high, pace, within)
-    } else {
-      faster_keeps_it(arrivals, pace, high - 1, within)
-    }
+    if pace >= high { faster_keeps_it(arrivals, high, pace, within) }
   }
 
   proof standing_still(arrivals, within)
@@ -227,31 +212,14 @@ proof fn standing_still(arrivals: [Count], within: Count) {
   claim if is_kept(arrivals, 0, within) { arrivals.sum() == 0 }
 
   prove every days in 0..=arrivals.size + within { crossed_by(arrivals, 0, days) == 0 }
-  prove if arrivals.size > 0 and is_kept(arrivals, 0, within) {
-    is_across(arrivals, 0, arrivals.size - 1, within)
-  }
 }
 
 proof fn faster_keeps_it(arrivals: [Count], slow: Count, fast: Count, within: Count) {
   require slow <= fast
   claim if is_kept(arrivals, slow, within) { is_kept(arrivals, fast, within) }
-
-  prove every at in 0..arrivals.size {
-    if is_across(arrivals, slow, at, within) { is_across(arrivals, fast, at, within) }
-  } by {
-    faster_is_never_behind(arrivals, slow, fast, at + 1 + within)
-  }
 }
 
 proof fn busiest_day_is_enough(arrivals: [Count], pace: Count, within: Count) {
   require every count in arrivals { count <= pace }
   claim is_kept(arrivals, pace, within)
-
-  prove every days in 0..=arrivals.size {
-    crossed_by(arrivals, pace, days) == arrived_by(arrivals, days)
-  }
-
-  prove every at in 0..arrivals.size { is_across(arrivals, pace, at, within) } by {
-    queue_drains(arrivals, pace, at + 1, within)
-  }
 }

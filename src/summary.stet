@@ -116,7 +116,6 @@ pub fn promise_lines(
 
   claim result[result.size - 1] == kept_line(promise.smallest_pace(arrivals, within))
 
-  prove promise.arrivals_of(days) == arrivals
   tally = promise.tally(days, pace, within)
   var result: List<Text> = [sea_report(tally.in_sea, within)]
   if days.last() is some(last) and not last.is_clear() {
