@@ -15,8 +15,8 @@ import ./summary
 // "8 40 9", or one day's label and count, as in "Mon 40".
 data Options {
   file: cli.FileOrDash?,  // the counts, or else standard input
-  pace: Amount?,          // how many you can clear in a day
-  within: Amount?,        // show the crabs that wait more than N days, and the pace that avoids it
+  pace: Pace?,            // how many you can clear in a day
+  within: Days?,          // show the crabs that wait more than N days, and the pace that avoids it
   sample: Bool,           // chart a made-up fortnight, at a pace of 12 unless you give one
   seed: Int?,             // choose another sample
   color: When = :auto,    // auto uses color on a terminal
@@ -28,7 +28,8 @@ data Options {
 const default_seed = 5
 
 type When = auto | on | off
-type Amount = Int where it >= 0, "can't be negative"
+type Pace = Int where it >= 0, "can't be negative"
+type Days = Int where it >= 0, "can't be negative"
 
 Options is cli.Cli {
   file as "FILE",
