@@ -231,12 +231,37 @@ test "the printed chart shows who is late" (counts: Fortnight, pace: Few, within
   )
 }
 
-test "it shows them in a long chart" with scenarios {
+// Takes out of a chart all that a promise should add, and the left column's padding.
+fn without_promise(chart: Str) -> List<Text> {
+  added = ["Within ", "Still on the road: ", "Longest wait: ", "Smallest daily pace with no "]
+  chart.lines().filter(line => not added.any(start => line.starts_with(start))).map(line => {
+    var rest = line.replace(">!< late   ", "").replace(">!<", ">o<")
+    if rest.contains(" late ") and rest.cut('/') is (_, some(backlog)) {
+      rest = backlog.replace(" late ", " left ")
+    }
+
+    // A mark hides the face of a crab on the road. The margin is kept whole.
+    (coast, margin) = rest.cut_last('|')
+    "{coast.replace(">#<", ">o<").words().list().join(" ")}|{margin else ""}"
+  })
+}
+
+test "a promise changes nothing else" (counts: Fortnight, pace: Few, within: FewDays)
+    with scenarios {
+  with_tool(() => {
+    input = counts.map(count => "{count}\n").join("")
+    plain = run_command("--pace {pace}", input: input)
+    promised = run_command("--pace {pace} --within {within}", input: input)
+    expect without_promise(promised.stdout) == without_promise(plain.stdout)
+  })
+}
+
+test "late crabs are shown in a long chart" with scenarios {
   counts = List.filled_by(120, at => if at == 70 { 150 } else { at * at % 13 })
   with_tool(() => check_chart(counts, each(0, 6, 10), each(0, 9, 200)))
 }
 
-test "it shows them next to the largest counts, paces and promises" with scenarios {
+test "late crabs are shown next to the largest counts, paces and promises" with scenarios {
   most = Int.max_value()
   half = most / 2
   with_tool(() => check_chart([half, half + 1, 0], each(0, half / 2, half, most), each(0, 1, most)))
