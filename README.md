@@ -86,7 +86,7 @@ go on at the same pace.
 to catch up, as if nothing else needed them. So with a long N it can fall below your average day, and
 you couldn't keep to it for good.
 
-## Input
+## Input and output
 The counts come from standard input, or from a file that you name. A line has either a run of counts
 (`8 40 9`) or one day's label and count (`Mon 40` or `2027-01-04,40`). Blank lines and lines that
 start with `#` are skipped.
@@ -110,15 +110,26 @@ that. It exits with 1 for bad counts, with 2 for a wrong option or a file that i
 with 101 if the chart can't be written.
 
 ## What's proved
-These hold whatever the counts and the pace. `stet prove --list-claims` has their exact words.
+These hold whatever the counts, the pace and the promise. `stet prove --list-claims` has their exact
+words.
 
 **The backlog**
 - At the end of each day, every crab that has arrived is either on the road or in the sea.
 - Each day as many cross as the pace allows, and none of that day's arrivals crosses while an older
-  crab waits. Those left from earlier days are counted as red, and the others as yellow. Red crabs
-  are all alike, so the program keeps no order among them.
+  crab waits. Those left from earlier days are counted as red, and the others as yellow.
 - No backlog overflows. A day that would take the total past the largest 64-bit integer is refused,
   and so is its line.
+
+**The promise.** These take it that crabs cross in order of arrival, and that you go on at the same
+pace after the last count. Each proof stops at the figure that's worked out.
+- At the pace that's found for a promise, every crab crosses on time. At any smaller one, some crab
+  is late or never crosses. It's 0 only if no crabs came.
+- At each dusk, the crabs counted as late are those on the road that arrived N or more days before.
+- Every crab is counted once, as in the sea or on the road, and as on time or late, and each count is
+  right.
+- No crab waits longer than the longest wait, and the day that's named is the earliest with a crab
+  that waits that long.
+- None of those figures overflows, and a promise changes no day's crossings or backlog.
 
 **What's printed**
 - The last line gives a pace that leaves the road empty at every dusk, and no smaller pace does.
@@ -126,13 +137,15 @@ These hold whatever the counts and the pace. `stet prove --list-claims` has thei
 - If a line of input is refused, no part of the chart is printed, and the exit code is 1.
 
 **The chart's parts.** Each proof here stops at the row or the sentence that's made. Each part is
-proved to be given the right day, out of the counts that were read and at the pace that was asked
-for. Putting the parts together on the page is only tested.
+proved to be given the right day, out of the counts that were read and at the pace and with the
+promise that were asked for. Putting the parts together on the page is only tested.
 - One scale has room for every day, and it's no coarser than the worst day needs, with one place on
   the road to spare.
 - A day's strip has as many red blocks, and as many yellow ones, as there are such crabs on the
   road, rounded up to the scale. So even one waiting crab shows. The day's arrivals and crossings
   are all drawn too. The proof counts colors, and doesn't say where in the strip they are.
+- Its red blocks have as many `!` marks as there are late red crabs, rounded up to the scale, and the
+  same goes for yellow. So even one late crab shows.
 - The car's wheels move on to the next of three stops exactly when the road is empty.
 - The car carries a crab for each day of the jam, up to three, and never more than are waiting. As
   many of them are red as can be, and the rest are yellow.
@@ -140,18 +153,22 @@ for. Putting the parts together on the page is only tested.
   hopeful one. He's cruising or freed exactly when the road is empty.
 - The summary's figures are right, letter for letter. The jam that it names is the longest, and the
   earliest of those, with the label and the arrivals of its first day.
+- The promise's lines give the figures above, letter for letter, and each is left out just when it
+  should be. The days until the last crab crosses are the backlog divided by the pace, rounded up.
 
 ## What's only tested
 - Reading the options and the input: which lines are refused, the line number in the message, and
   the counts and labels that the others give. Also cutting and cleaning labels, and the sample.
 - The layout: the key, the labels and numbers on the left, where things are in a strip, the car's
   roof, the other colors, the color codes, and the width of 80 columns.
+- That `--within` leaves the rest of the page alone, and which of a color's blocks are marked.
 - How many days each of the driver's moods lasts, and that he uses all of a mood's remarks
   before he repeats one.
 
 The tests read whole charts back from the real `main`, colors and all, and check them against a
-count of their own. They also compare the days with a queue that follows each crab by itself.
+count of their own. They also compare the days, and the promise's figures, with a queue that follows
+each crab by itself.
 
 ## What's checked as it runs
-Apart from the backlog's, arithmetic and indexes aren't all proved safe. A slip there would stop the
-program, and the proofs above are about runs that don't stop in that way.
+Apart from the backlog's and the promise's, arithmetic and indexes aren't all proved safe. A slip
+there would stop the program, and the proofs above are about runs that don't stop in that way.
