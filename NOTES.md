@@ -1,15 +1,18 @@
 # Notes
 
 ## Open questions about the spec
-None.
+- What should the promise's pace be with `--within 0` and a backlog above 0? The backlog has already
+  waited a day, so it's late at every pace, and any figure would break rule 9. The ticket changes only
+  three phrases, and this line isn't among them. For now it reads `Smallest daily pace with no crab
+  late: none, since the backlog is already late.`
 
 ## Rules that must always hold
 1. Every crab that has arrived is either on the road or in the sea.
 2. The oldest cross first. Each day as many cross as my pace allows, and no more.
 3. A crab on the road is yellow on the day that it arrives, and red once it has waited overnight.
 4. The car moves exactly when the road is empty.
-5. The pace at the bottom would have kept him moving, which means an empty road at every dusk, and no
-   smaller one would.
+5. The pace at the bottom would have kept him moving, which means an empty road at every dusk of the
+   chart, and no smaller one would.
 6. The picture never hides a backlog: even one waiting crab shows, and the worst day fits.
 7. A line that can't be read is refused by its number, and no chart is drawn from the rest.
 8. When a chart is drawn, every field that's a number was counted, unless it's in a comment or in a
@@ -20,10 +23,28 @@ None.
     on the road shows in the picture.
 11. `--within` changes none of the crossings, the car or the other summary lines. Without it, a chart
     says nothing about lateness.
+12. Every crab of the backlog is either on the road or in the sea, and crosses ahead of those that I
+    counted.
+13. `--backlog 0` gives the same chart as no `--backlog`, and that chart says nothing of crabs that
+    were waiting.
 
 ## Other rules
-- Counts and the pace are whole numbers from 0 up. The road starts empty, and the chart ends with
-  the last count, even if crabs are still waiting. Input with no counts is refused.
+- Counts and the pace are whole numbers from 0 up. The road starts with the backlog, or else empty,
+  and the chart ends with the last count, even if crabs are still waiting. Input with no counts is
+  refused, even with a backlog.
+- `--backlog N` takes a whole number from 0 up, also with the sample. Any other N exits with 2, and so
+  does one past the largest 64-bit integer.
+- The backlog and the counts together can't pass that integer either. The line that would take them
+  past it is refused. The sample has no lines, so there it's `--backlog` that's refused, with 2.
+- The backlog arrived the day before the first count, and was all on the road at that dusk. So it's
+  red from the first strip on, and its wait is counted from that day: 1 day if it crosses on the first.
+- That earlier day has no strip, and isn't one of the chart's days. A jam, the driver's mood and the
+  crabs on the car begin with the first count at the earliest.
+- The backlog isn't in any day's `+` or forest. It's in a day's `-` and sea when it crosses.
+- With a backlog above 0, the summary starts `8 crabs were waiting and 22 arrived`, or `1 crab was
+  waiting and`. The longest jam has that phrase too, with the first day's count, if it starts on that
+  day. The longest wait says `from before Mon`, with the first day's label as it's shown, if it's the
+  backlog's, which wins a tie.
 - A day is drawn at dusk, after its crabs have arrived and the pace has been spent, so a crab can
   cross on the day that it arrives. Pace that isn't used isn't saved for another day.
 - A line whose first field is a number, even with punctuation after it, is a run of counts. So a lone
@@ -71,6 +92,6 @@ None.
   - `Longest wait` covers crabs that cross after the chart ends too. It names their day of arrival,
     the earliest on a tie, and is left out if no crab waits overnight or the pace is 0.
   - The smallest pace with no crab late covers them too. It doesn't depend on the pace that I gave,
-    and is 0 only if no crabs came.
+    and is 0 only if no crabs came and none were waiting. It's `none` for `--within 0` with a backlog.
 - The sample is the same each time, unless you give another seed. It always has one bad Monday, which
   at the sample's own pace still blocks the road on Thursday.
