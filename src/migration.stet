@@ -4,13 +4,14 @@ import ./road { Count }
 
 // Each day's label and arrivals, in order.
 pub type Migration {
+  pub readonly backlog: Count,  // These were on the road before the first day.
   pub readonly labels: List<Text> = [],
   pub readonly arrivals: List<Count> = [],
-  pub readonly total: Count = 0,
+  pub readonly total: Count,
 }
   claim @labels.size == @arrivals.size
-  // The total fits in an Int, so any backlog does too.
-  claim @total == @arrivals.sum()
+  // The total fits in an Int, so any queue on the road does too.
+  claim @total == @backlog + @arrivals.sum()
 
 pub table Problem | message: LogLine {
   not_utf8        | "it isn't UTF-8"
@@ -23,20 +24,23 @@ pub table Problem | message: LogLine {
   two_columns     | "every line has two numbers, so write `1: 40` if the first is a label, or else one count to a line"
   unseen_in_count | "a count touches an invisible character or an unusual space, so retype it"
   too_many        | "the counts add up to more than 9,223,372,036,854,775,807"
+  too_many_in_all | "--backlog and the counts add up to more than 9,223,372,036,854,775,807"
 }
 
 const separators = ascii_set(" \t,")
 const label_edges = ascii_set(" \t,:")
 const digits = ascii_set("0123456789")
 
-pub fn Migration.new() -> Migration { Migration {} }
+pub fn Migration.new(backlog: Count = 0) -> Migration { Migration { backlog, total: backlog } }
 
 // Adds the next day. One that has no label is named by its number.
 pub fn Migration.add_day(edit self, label: Str, arrived: Count) {
   claim fails == (old @total + arrived > Int.max_value())
   claim if succeeds { @arrivals == old @arrivals + [arrived] }
 
-  if arrived > Int.max_value() - @total { fail Problem.too_many }
+  if arrived > Int.max_value() - @total {
+    fail if @backlog > 0 { Problem.too_many_in_all } else { Problem.too_many }
+  }
 
   @labels.push(if label.is_empty() { "day {@labels.size + 1}" } else { label })
   @arrivals.push(arrived)

@@ -1,5 +1,5 @@
-fn parse(text: Str) -> Migration {
-  var migration = Migration()
+fn parse(text: Str, backlog: Count = 0) -> Migration {
+  var migration = Migration(backlog)
   for line in text.lines() { migration.add_line(line) }
   migration
 }
@@ -108,6 +108,13 @@ test "the counts may add up to the largest Int, and no more" {
   expect parse("9223372036854775806 1").total == Int.max_value()
   expect parse("9223372036854775807 1") fails Problem.too_many
   expect parse("9223372036854775808") fails Problem.too_many
+}
+
+test "a backlog counts toward that total, and isn't a day" {
+  full = parse("1 2", backlog: Int.max_value() - 3)
+  expect full.total == Int.max_value() and full.arrivals == [1, 2]
+  expect full.labels == ["day 1", "day 2"]
+  expect parse("1 3", backlog: Int.max_value() - 3) fails Problem.too_many_in_all
 }
 
 test "a line has to be UTF-8" {
