@@ -18,7 +18,7 @@ const gutter_heading = "+in -out"
 // Passes each row to `print`, from top to bottom. `within` is how many days a crab may wait, if
 // that was promised.
 pub fn draw<E>(crabs: Migration, pace: Count, within: Count?, print: fn(Row) fails E) {
-  spec played = road.play(crabs.arrivals, pace, within)
+  spec played = road.play(crabs.arrivals, pace, within, crabs.backlog)
 
   // Each day's strip is drawn once, in order, and all at one scale.
   claim before coast.strip_row(day, at, level, per_crab) {
@@ -57,7 +57,7 @@ pub fn draw<E>(crabs: Migration, pace: Count, within: Count?, print: fn(Row) fai
       and labels == crabs.labels.map(label => shown_label(label))
   } except [print]
 
-  days = road.play(crabs.arrivals, pace, within)
+  days = road.play(crabs.arrivals, pace, within, crabs.backlog)
   per_crab = scale.choose(days)
   labels = crabs.labels.map(label => shown_label(label))
   width = gutter_width(labels, days)
@@ -97,7 +97,7 @@ pub fn draw<E>(crabs: Migration, pace: Count, within: Count?, print: fn(Row) fai
     }
   }
 
-  print(Row.of(summary.advice(crabs.arrivals)))
+  print(Row.of(summary.advice(crabs.arrivals, crabs.backlog)))
 }
 
 fn shown_label(label: Str) -> Text {

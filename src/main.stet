@@ -99,7 +99,7 @@ fn main() -> u8 {
   claim after load(_) returned loaded {
     result == 0
       and last Console.print(line) returned _
-      and line == summary.pace_line(road.smallest_pace(loaded.arrivals))
+      and line == summary.pace_line(road.smallest_pace(loaded.arrivals, loaded.backlog))
   }
 
   options = cli.read<Options>("crabs") catch e { return cli.report(e) }

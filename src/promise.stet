@@ -189,7 +189,7 @@ pub fn smallest_pace(arrivals: [Count], within: Count) -> Count {
   claim every pace: Count { is_kept(arrivals, pace, within) == (pace >= result) }
   claim (result == 0) == (arrivals.sum() == 0)
 
-  var low: Count = 0, high = road.smallest_pace(arrivals)
+  var low: Count = 0, high = road.smallest_pace(arrivals, 0)
   proof busiest_day_is_enough(arrivals, high, within)
   while low < high {
     // The answer lies from low to high.

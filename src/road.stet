@@ -70,9 +70,14 @@ pub spec fn is_played(days: [Day], arrivals: [Count], pace: Count) -> Bool {
     }
 }
 
-// Plays out the days on a road that starts empty. `within` is how many days a crab may wait, if
-// that was promised.
-pub fn play(arrivals: [Count], pace: Count, within: Count? = none) -> List<Day> {
+// Plays out the days on a road that starts with `backlog` crabs, which arrived the day before the
+// first. `within` is how many days a crab may wait, if that was promised.
+pub fn play(
+  arrivals: [Count],
+  pace: Count,
+  within: Count? = none,
+  backlog: Count = 0,
+) -> List<Day> {
   proved require arrivals.sum() <= Int.max_value()
   claim never panics
   claim result.size == arrivals.size
@@ -101,8 +106,8 @@ pub fn play(arrivals: [Count], pace: Count, within: Count? = none) -> List<Day> 
       }
   }
 
-  var days = List<Day>(), overnight: Count = 0
-  var not_due: Count = 0  // These arrived too lately to be late, wherever they are now.
+  var days = List<Day>(), overnight = backlog
+  var not_due: Count = 0  // These were counted too lately to be late, wherever they are now.
   for at, arrived in arrivals {
     invariant days.size == at and overnight == left_after(days)
     invariant overnight == arrived_by(arrivals, at) - crossed_by(arrivals, pace, at)
@@ -115,7 +120,9 @@ pub fn play(arrivals: [Count], pace: Count, within: Count? = none) -> List<Day> 
     if within is some(allowed) {
       not_due += arrived
       if at >= allowed { not_due -= arrivals[at - allowed] }
-      day.late = max(overnight - not_due, 0)
+
+      // No crab is late until the backlog, which is the oldest, has had its days.
+      if at + 1 >= allowed { day.late = max(overnight - not_due, 0) }
     }
 
     days.push(day)
@@ -132,10 +139,13 @@ pub proof fn promise_changes_no_crossing(arrivals: [Count], pace: Count, within:
 }
 
 // The smallest pace that leaves the road empty at every dusk. An empty road carries nothing over,
-// so each day only has to clear its own arrivals.
-pub fn smallest_pace(arrivals: [Count]) -> Count { arrivals.max() else 0 }
+// so each day only has to clear its own arrivals, and the first day the backlog too.
+pub fn smallest_pace(arrivals: [Count], backlog: Count) -> Count {
+  first = arrivals.first() else return 0
+  max(backlog + first, arrivals.max() else 0)
+}
 
 pub proof fn smallest_pace_is_exact(arrivals: [Count], pace: Count) {
   require arrivals.sum() <= Int.max_value()
-  claim play(arrivals, pace).all(day => day.is_clear()) == (pace >= smallest_pace(arrivals))
+  claim play(arrivals, pace).all(day => day.is_clear()) == (pace >= smallest_pace(arrivals, 0))
 }

@@ -1,8 +1,15 @@
 type Few = Int where 0 <= it <= 30
 
 // Follows each crab by itself. The queue holds the day on which each one arrived.
-fn crab_by_crab(arrivals: [Count], pace: Count, within: Count? = none) -> List<Day> {
+fn crab_by_crab(
+  arrivals: [Count],
+  pace: Count,
+  within: Count? = none,
+  backlog: Count = 0,
+) -> List<Day> {
   var queue = Deque<Int>(), days = List<Day>()
+  for _ in 0..backlog { queue.push_back(-1) }
+
   for today, arrived in arrivals {
     for _ in 0..arrived { queue.push_back(today) }
 
@@ -55,5 +62,40 @@ test "the smallest pace is the first that works" (counts: List<Few>) {
   arrivals = counts.map(count => Count(count))
   var pace = 0
   while crab_by_crab(arrivals, pace).any(day => day.yellow + day.red > 0) { pace += 1 }
-  expect smallest_pace(arrivals) == pace
+  expect smallest_pace(arrivals, 0) == pace
+}
+
+test "a backlog is red from the first day, and crosses first" {
+  expect play([3, 4], 6, backlog: 8) == [
+    Day { arrived: 3, crossed: 6, yellow: 3, red: 2 },
+    Day { arrived: 4, crossed: 6, yellow: 3, red: 0 },
+  ]
+}
+
+test "a backlog has waited a day by the first dusk" {
+  expect play([1, 0, 0], 0, within: 0, backlog: 5).map(day => day.late) == [6, 6, 6]
+  expect play([1, 0, 0], 0, within: 1, backlog: 5).map(day => day.late) == [5, 6, 6]
+  expect play([1, 0, 0], 0, within: 2, backlog: 5).map(day => day.late) == [0, 5, 6]
+}
+
+test "a backlog is the head of a queue of single crabs" (
+  counts: List<Few>,
+  pace: Few,
+  backlog: Few,
+) {
+  arrivals = counts.map(count => Count(count))
+  expect play(arrivals, pace, none, backlog) == crab_by_crab(arrivals, pace, none, backlog)
+  for within in 0..=arrivals.size + 1 {
+    expect play(arrivals, pace, within, backlog) == crab_by_crab(arrivals, pace, within, backlog)
+  }
+}
+
+test "the smallest pace clears a backlog too" (counts: List<Few>, backlog: Few) {
+  arrivals = counts.map(count => Count(count))
+  var pace = 0
+  while crab_by_crab(arrivals, pace, none, backlog).any(day => day.yellow + day.red > 0) {
+    pace += 1
+  }
+
+  expect smallest_pace(arrivals, backlog) == pace
 }

@@ -156,10 +156,10 @@ fn road_report(crabs: Split, last: Day, pace: Count) -> Text {
 }
 
 // The chart's last line.
-pub fn advice(arrivals: [Count]) -> Text {
-  claim result == pace_line(road.smallest_pace(arrivals))
+pub fn advice(arrivals: [Count], backlog: Count) -> Text {
+  claim result == pace_line(road.smallest_pace(arrivals, backlog))
 
-  smallest = road.smallest_pace(arrivals).with_commas()
+  smallest = road.smallest_pace(arrivals, backlog).with_commas()
   "Smallest daily pace that would have kept him moving: {smallest}"
 }
 

@@ -4,7 +4,7 @@ fn summary_of(counts: Str, pace: Count) -> List<Text> {
   var migration = Migration()
   migration.add_line(counts)
   days = road.play(migration.arrivals, pace)
-  lines(migration.arrivals, migration.labels, days, pace) + [advice(migration.arrivals)]
+  lines(migration.arrivals, migration.labels, days, pace) + [advice(migration.arrivals, 0)]
 }
 
 test "a jam is traced to the day that began it" {
