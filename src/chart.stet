@@ -49,8 +49,9 @@ pub fn draw<E>(crabs: Migration, pace: Count, within: Count?, print: fn(Row) fai
       and labels == crabs.labels.map(label => shown_label(label))
   } except [print]
 
-  claim before summary.promise_lines(arrivals, labels, days, its_pace, allowed) {
+  claim before summary.promise_lines(arrivals, backlog, labels, days, its_pace, allowed) {
     arrivals == crabs.arrivals
+      and backlog == crabs.backlog
       and days == played
       and its_pace == pace
       and within == allowed
@@ -92,7 +93,7 @@ pub fn draw<E>(crabs: Migration, pace: Count, within: Count?, print: fn(Row) fai
   print(Row())
   for line in summary.lines(crabs.arrivals, labels, days, pace) { print(Row.of(line)) }
   if within is some(allowed) {
-    for line in summary.promise_lines(crabs.arrivals, labels, days, pace, allowed) {
+    for line in summary.promise_lines(crabs.arrivals, crabs.backlog, labels, days, pace, allowed) {
       print(Row.of(line))
     }
   }

@@ -3,6 +3,8 @@
 // A crab that's on the road at dusk has only to wait its turn, since later arrivals queue behind it
 // and the whole pace is spent each day until it crosses. So its wait follows from its place in the
 // queue, and the days after the chart's last never have to be played out.
+//
+// The backlog is the queue at the dusk before the first day, whose position is -1.
 import ./road { Count, Day, arrived_by, crossed_by }
 
 // How many of a group of crabs cross on time, and how many late.
@@ -62,7 +64,7 @@ fn still_waiting(queue: Count, pace: Count, days: Count) -> Count {
 
 // Sorts every crab by where it is at the end, and by whether it's late. Those on the road go on
 // crossing at the same pace.
-pub fn tally(days: [Day], pace: Count, within: Count) -> Tally {
+pub fn tally(days: [Day], backlog: Count, pace: Count, within: Count) -> Tally {
   spec arrivals = arrivals_of(days)
   proved require road.is_played(days, arrivals, pace) and arrivals.sum() <= Int.max_value()
   claim never panics
@@ -76,7 +78,9 @@ pub fn tally(days: [Day], pace: Count, within: Count) -> Tally {
   claim result.on_road.late == late_of(arrivals, pace, within, days.size, is_on_road: true)
 
   in_sea = days.sum(day => day.crossed)
-  var arrived: Count = 0, late_in_sea: Count = 0, late_on_road: Count = 0
+  late_backlog = still_waiting(backlog, pace, within)
+  var arrived = backlog, late_on_road: Count = min(late_backlog, max(backlog - in_sea, 0))
+  var late_in_sea: Count = late_backlog - late_on_road
   for at, day in days {
     invariant arrived == arrived_by(arrivals, at)
     invariant late_in_sea == late_of(arrivals, pace, within, at, is_on_road: false)
@@ -110,8 +114,8 @@ pub fn days_to_clear(day: Day, pace: Count) -> Count {
 // How many days some crabs wait, and the position of the day on which they arrived.
 pub data Wait { days: Count, since: Int }
 
-// The earliest day wins a tie. It's none if no crab waits overnight.
-pub fn longest_wait(days: [Day], pace: Count) -> Wait? {
+// The earliest day wins a tie, so the backlog does. It's none if no crab waits overnight.
+pub fn longest_wait(days: [Day], backlog: Count, pace: Count) -> Wait? {
   spec arrivals = arrivals_of(days)
   proved require pace > 0 and road.is_played(days, arrivals, pace)
   proved require arrivals.sum() <= Int.max_value()
@@ -127,8 +131,10 @@ pub fn longest_wait(days: [Day], pace: Count) -> Wait? {
       and every at in 0..wait.since { is_across(arrivals, pace, at, wait.days - 1) }
   }
 
-  // A day that brings no crabs can't win, since the day before it left a longer queue.
   var longest: Wait? = none
+  if backlog > 0 { longest = Wait { days: backlog.ceil_div(pace), since: -1 } }
+
+  // A day that brings no crabs can't win, since the day before it left a longer queue.
   for at, day in days {
     invariant every earlier in 0..at {
       days[earlier].yellow + days[earlier].red <= pace * (longest?.days else 0)
@@ -164,12 +170,14 @@ proof fn waits_follow_queues(days: [Day], arrivals: [Count], pace: Count, wait: 
 
 // Whether every crab crosses on time. The search below asks up to 63 times, so this keeps only the
 // size of the queue, where road.play would keep each day.
-fn is_fast_enough(arrivals: [Count], pace: Count, within: Count) -> Bool {
+fn is_fast_enough(arrivals: [Count], backlog: Count, pace: Count, within: Count) -> Bool {
   proved require arrivals.sum() <= Int.max_value()
   claim never panics
   claim result == is_kept(arrivals, pace, within)
 
-  var queue: Count = 0
+  if still_waiting(backlog, pace, within) > 0 { return false }
+
+  var queue = backlog
   for at, arrived in arrivals {
     invariant queue == arrived_by(arrivals, at) - crossed_by(arrivals, pace, at)
 
@@ -181,15 +189,21 @@ fn is_fast_enough(arrivals: [Count], pace: Count, within: Count) -> Bool {
   true
 }
 
-// The smallest pace at which no crab is late. One that keeps the road empty is fast enough, so the
-// search starts from there.
-pub fn smallest_pace(arrivals: [Count], within: Count) -> Count {
+// The smallest pace at which no crab is late. It's none if the backlog is late already, which it is
+// if no crab may wait overnight.
+pub fn smallest_pace(arrivals: [Count], backlog: Count, within: Count) -> Count? {
   proved require arrivals.sum() <= Int.max_value()
   claim never panics
-  claim every pace: Count { is_kept(arrivals, pace, within) == (pace >= result) }
+  claim every pace: Count {
+    is_kept(arrivals, pace, within) == (result is some(least) and pace >= least)
+  }
+
   claim (result == 0) == (arrivals.sum() == 0)
 
-  var low: Count = 0, high = road.smallest_pace(arrivals, 0)
+  if backlog > 0 and within == 0 { return none }
+
+  // The search starts from a pace at which the queue never grows, and takes at most a day to cross.
+  var low: Count = 0, high: Count = max(backlog, arrivals.max() else 0)
   proof busiest_day_is_enough(arrivals, high, within)
   while low < high {
     // The answer lies from low to high.
@@ -197,7 +211,7 @@ pub fn smallest_pace(arrivals: [Count], within: Count) -> Count {
     invariant low == 0 or not is_kept(arrivals, low - 1, within)
 
     middle = low + (high - low) / 2
-    if is_fast_enough(arrivals, middle, within) { high = middle } else { low = middle + 1 }
+    if is_fast_enough(arrivals, backlog, middle, within) { high = middle } else { low = middle + 1 }
   }
 
   prove every pace: Count { is_kept(arrivals, pace, within) == (pace >= high) } by {

@@ -2,6 +2,7 @@ import ./queue { Trip }
 
 type Few = Int where 0 <= it <= 12
 type Fortnight = List<Few> where 1 <= it.size <= 14
+type Backlog = Int where 1 <= it <= 30
 type SlowPace = Int where 1 <= it <= 8
 
 fn split_of(trips: [Trip], within: Int) -> Split {
@@ -11,11 +12,16 @@ fn split_of(trips: [Trip], within: Int) -> Split {
   }
 }
 
-test "the tally is that of a queue of single crabs" (counts: Fortnight, pace: SlowPace) {
-  days = road.play(counts.map(count => Count(count)), pace)
-  trips = queue.trips(counts.map(count => Int(count)), pace)
+test "the tally is that of a queue of single crabs" (
+  counts: Fortnight,
+  pace: SlowPace,
+  waiting: Backlog,
+) {
+  backlog: Count = each(0, waiting)
+  days = road.play(counts.map(count => Count(count)), pace, none, backlog)
+  trips = queue.trips(counts.map(count => Int(count)), backlog, pace)
   for within in 0..=20 {
-    expect tally(days, pace, within) == Tally {
+    expect tally(days, backlog, pace, within) == Tally {
       in_sea: split_of(trips.filter(trip => trip.crossed < days.size), within),
       on_road: split_of(trips.filter(trip => trip.crossed >= days.size), within),
     }
@@ -28,18 +34,24 @@ test "the tally is that of a queue of single crabs" (counts: Fortnight, pace: Sl
 
 test "a pace and a promise may multiply to more than any count" {
   most = Int.max_value()
-  expect tally(road.play([most], 2), 2, most) == Tally {
+  expect tally(road.play([most], 2), 0, 2, most) == Tally {
     in_sea: Split { on_time: 2, late: 0 },
     on_road: Split { on_time: most - 2, late: 0 },
   }
 
-  expect tally(road.play([most], 2), 2, most / 2 - 1).on_road
+  expect tally(road.play([most], 2), 0, 2, most / 2 - 1).on_road
     == Split { on_time: most - 3, late: 1 }
 }
 
-test "the longest wait is that of a queue of single crabs" (counts: Fortnight, pace: SlowPace) {
-  found = longest_wait(road.play(counts.map(count => Count(count)), pace), pace)
-  trips = queue.trips(counts.map(count => Int(count)), pace)
+test "the longest wait is that of a queue of single crabs" (
+  counts: Fortnight,
+  pace: SlowPace,
+  waiting: Backlog,
+) {
+  backlog: Count = each(0, waiting)
+  days = road.play(counts.map(count => Count(count)), pace, none, backlog)
+  found = longest_wait(days, backlog, pace)
+  trips = queue.trips(counts.map(count => Int(count)), backlog, pace)
   longest = trips.map(trip => trip.wait()).max() else 0
   if longest > 0 and trips.first_where(trip => trip.wait() == longest) is some(earliest) {
     expect found == Wait { days: longest, since: earliest.arrived }
@@ -48,20 +60,37 @@ test "the longest wait is that of a queue of single crabs" (counts: Fortnight, p
   }
 }
 
-test "the smallest pace is the first at which every crab crosses on time" (counts: Fortnight) {
+test "the smallest pace is the first at which every crab crosses on time" (
+  counts: Fortnight,
+  waiting: Backlog,
+) {
+  backlog: Count = each(0, waiting)
   arrivals = counts.map(count => Int(count))
-  trips_by_pace = List.filled_by(13, pace => queue.trips(arrivals, pace))
+  total = backlog + arrivals.sum()
+
+  // The last of these paces clears the road every day, so a faster one would change nothing.
+  trips_by_pace = List.filled_by(backlog + 13, pace => queue.trips(arrivals, backlog, pace))
   for within in 0..=20 {
-    first = trips_by_pace.find_where(trips => split_of(trips, within).on_time == arrivals.sum())
-    expect smallest_pace(counts.map(count => Count(count)), within) == first
+    first = trips_by_pace.find_where(trips => split_of(trips, within).on_time == total)
+    expect smallest_pace(counts.map(count => Count(count)), backlog, within) == first
   }
 }
 
 test "the smallest pace is exact for the largest counts and promises" {
   most = Int.max_value()
-  expect smallest_pace([most], 0) == most
-  expect smallest_pace([most], 1) == most / 2 + 1
-  expect smallest_pace([most], most - 2) == 2
-  expect smallest_pace([most], each(most - 1, most)) == 1
-  expect smallest_pace([0, 1], most) == 1
+  expect smallest_pace([most], 0, 0) == most
+  expect smallest_pace([most], 0, 1) == most / 2 + 1
+  expect smallest_pace([most], 0, most - 2) == 2
+  expect smallest_pace([most], 0, each(most - 1, most)) == 1
+  expect smallest_pace([0, 1], 0, most) == 1
+}
+
+test "the largest backlog has one day less to cross than the first count would" {
+  most = Int.max_value()
+  expect smallest_pace([0], most, 0) is none
+  expect smallest_pace([0], most, 1) == most
+  expect smallest_pace([0], most, most - 1) == 2
+  expect smallest_pace([0], most, most) == 1
+  expect longest_wait(road.play([1], 1, none, most - 1), most - 1, 1)
+    == Wait { days: most - 1, since: -1 }
 }

@@ -6,9 +6,12 @@ pub data Trip { arrived: Int, crossed: Int }
 
 pub fn Trip.wait(self) -> Int { @crossed - @arrived }
 
-// The trips are in order of crossing. At a pace of 0, there are none.
-pub fn trips(counts: [Int], pace: Int) -> List<Trip> {
+// The trips are in order of crossing. At a pace of 0, there are none. The backlog arrived on
+// day -1.
+pub fn trips(counts: [Int], backlog: Int, pace: Int) -> List<Trip> {
   var waiting = Deque<Int>(), result = List<Trip>(), today = 0
+  for _ in 0..backlog { waiting.push_back(-1) }
+
   while today < counts.size or (pace > 0 and not waiting.is_empty()) {
     if today < counts.size {
       for _ in 0..counts[today] { waiting.push_back(today) }

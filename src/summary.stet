@@ -94,6 +94,7 @@ pub fn lines(arrivals: [Count], labels: [Text], days: [Day], pace: Count) -> Lis
 // The lines about a promise that each crab crosses within so many days.
 pub fn promise_lines(
   arrivals: [Count],
+  backlog: Count,
   labels: [Text],
   days: [Day],
   pace: Count,
@@ -103,30 +104,35 @@ pub fn promise_lines(
 
   // These are given letter for letter too.
   spec left = road.left_after(days)
-  spec has_wait = pace > 0 and promise.longest_wait(days, pace) is not none
+  spec has_wait = pace > 0 and promise.longest_wait(days, backlog, pace) is not none
   claim result.size == 2 + (if left > 0 { 1 } else { 0 }) + (if has_wait { 1 } else { 0 })
-  claim result[0] == sea_line(promise.tally(days, pace, within).in_sea, within)
+  claim result[0] == sea_line(promise.tally(days, backlog, pace, within).in_sea, within)
   claim if left > 0 {
-    result[1] == road_line(promise.tally(days, pace, within).on_road, left, pace)
+    result[1] == road_line(promise.tally(days, backlog, pace, within).on_road, left, pace)
   }
 
-  claim if pace > 0 and promise.longest_wait(days, pace) is some(wait) {
-    result[result.size - 2] == wait_line(wait.days, labels[wait.since])
+  claim if pace > 0 and promise.longest_wait(days, backlog, pace) is some(wait) {
+    result[result.size - 2] == wait_line(
+      wait.days,
+      if wait.since == -1 { "before " + labels[0] } else { labels[wait.since] },
+    )
   }
 
-  claim result[result.size - 1] == kept_line(promise.smallest_pace(arrivals, within))
+  claim result[result.size - 1] == kept_line(promise.smallest_pace(arrivals, backlog, within))
 
-  tally = promise.tally(days, pace, within)
+  tally = promise.tally(days, backlog, pace, within)
   var result: List<Text> = [sea_report(tally.in_sea, within)]
   if days.last() is some(last) and not last.is_clear() {
     result.push(road_report(tally.on_road, last, pace))
   }
 
-  if pace > 0 and promise.longest_wait(days, pace) is some(wait) {
-    result.push("Longest wait: {counted(wait.days, "day")}, for crabs from {labels[wait.since]}.")
+  if pace > 0 and promise.longest_wait(days, backlog, pace) is some(wait) {
+    arrival = if wait.since < 0 { "before {labels[0]}" } else { labels[wait.since] }
+    result.push("Longest wait: {counted(wait.days, "day")}, for crabs from {arrival}.")
   }
 
-  smallest = promise.smallest_pace(arrivals, within).with_commas()
+  smallest = promise.smallest_pace(arrivals, backlog, within)?.with_commas()
+    else "none, since the backlog is already late."
   result.push("Smallest daily pace with no crab late: {smallest}")
   result
 }
@@ -230,8 +236,13 @@ spec fn wait_line(days: Int, label: [u8]) -> [u8] {
   "Longest wait: " + amount(days, "day") + ", for crabs from " + label + "."
 }
 
-spec fn kept_line(pace: Int) -> [u8] {
-  "Smallest daily pace with no crab late: " + decimal_with_commas(pace)
+spec fn kept_line(pace: Count?) -> [u8] {
+  "Smallest daily pace with no crab late: "
+    + if pace is some(figure) {
+      decimal_with_commas(figure)
+    } else {
+      "none, since the backlog is already late."
+    }
 }
 
 pub spec fn pace_line(pace: Int) -> [u8] {

@@ -80,11 +80,11 @@ test "the figures agree with a plain count" (counts: List<Few>, pace: Few) {
   expect summary_of(counts.map(count => "{count}").join(" "), pace) == expected
 }
 
-fn promise_of(counts: Str, pace: Count, within: Count) -> List<Text> {
-  var migration = Migration()
+fn promise_of(counts: Str, pace: Count, within: Count, backlog: Count = 0) -> List<Text> {
+  var migration = Migration(backlog)
   migration.add_line(counts)
-  days = road.play(migration.arrivals, pace, within)
-  promise_lines(migration.arrivals, migration.labels, days, pace, within)
+  days = road.play(migration.arrivals, pace, within, backlog)
+  promise_lines(migration.arrivals, backlog, migration.labels, days, pace, within)
 }
 
 test "a promise counts the crabs in the sea, and then those on the road" {
@@ -137,5 +137,36 @@ test "a promise is kept if no crabs come" {
   expect promise_of("0 0", each(0, 5), 3) == [
     "Within 3 days: 0 crossed on time and 0 crossed late.",
     "Smallest daily pace with no crab late: 0",
+  ]
+}
+
+test "a backlog's wait is from before the first day, and wins a tie" {
+  expect promise_of("5 0 0", 5, 1, backlog: 10)[1]
+    == "Longest wait: 2 days, for crabs from before day 1."
+  expect promise_of("6 0 0 0", 5, 1, backlog: 10)[1]
+    == "Longest wait: 3 days, for crabs from day 1."
+}
+
+test "a backlog that crosses on the first day has waited one day" {
+  expect promise_of("2", 5, 1, backlog: 3) == [
+    "Within 1 day: 5 crossed on time (100%) and 0 crossed late.",
+    "Longest wait: 1 day, for crabs from before day 1.",
+    "Smallest daily pace with no crab late: 3",
+  ]
+}
+
+test "no pace gets a backlog across on the day that it arrived" {
+  expect promise_of("2", 5, 0, backlog: 3) == [
+    "Within 0 days: 2 crossed on time (40%) and 3 crossed late.",
+    "Longest wait: 1 day, for crabs from before day 1.",
+    "Smallest daily pace with no crab late: none, since the backlog is already late.",
+  ]
+}
+
+test "at a pace of 0, a backlog never crosses and has no wait to name" {
+  expect promise_of("0", 0, 2, backlog: 3) == [
+    "Within 2 days: 0 crossed on time and 0 crossed late.",
+    "Still on the road: 3 will never cross.",
+    "Smallest daily pace with no crab late: 2",
   ]
 }
