@@ -42,8 +42,9 @@ pub fn draw<E>(crabs: Migration, pace: Count, within: Count?, print: fn(Row) fai
   } except [print]
 
   // The summary is of the same days.
-  claim before summary.lines(arrivals, labels, days, its_pace) {
+  claim before summary.lines(arrivals, backlog, labels, days, its_pace) {
     arrivals == crabs.arrivals
+      and backlog == crabs.backlog
       and days == played
       and its_pace == pace
       and labels == crabs.labels.map(label => shown_label(label))
@@ -91,7 +92,10 @@ pub fn draw<E>(crabs: Migration, pace: Count, within: Count?, print: fn(Row) fai
   }
 
   print(Row())
-  for line in summary.lines(crabs.arrivals, labels, days, pace) { print(Row.of(line)) }
+  for line in summary.lines(crabs.arrivals, crabs.backlog, labels, days, pace) {
+    print(Row.of(line))
+  }
+
   if within is some(allowed) {
     for line in summary.promise_lines(crabs.arrivals, crabs.backlog, labels, days, pace, allowed) {
       print(Row.of(line))

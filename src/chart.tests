@@ -1,5 +1,5 @@
-fn chart_of(input: Str, pace: Count, within: Count? = none) -> List<Text> {
-  var crabs = Migration(), rows = List<Text>()
+fn chart_of(input: Str, pace: Count, within: Count? = none, backlog: Count = 0) -> List<Text> {
+  var crabs = Migration(backlog), rows = List<Text>()
   for line in input.lines() { crabs.add_line(line) }
   draw(crabs, pace, within, row => rows.push(row.text(in_color: false)))
   rows
@@ -36,6 +36,11 @@ test "a label is cut to 20 columns, beside its strip and in the summary" {
   expect cut[10] == "Longest jam: 1 day so far, from {"x".repeat(19)}…, when 9 crabs arrived."
   expect chart_of("{"x".repeat(21)} 9", 1, within: 1)[13]
     == "Longest wait: 8 days, for crabs from {"x".repeat(19)}…."
+}
+
+test "the label that a backlog came before is cut too" {
+  expect chart_of("{"x".repeat(21)} 0", 1, within: 1, backlog: 9)[13]
+    == "Longest wait: 9 days, for crabs from before {"x".repeat(19)}…."
 }
 
 test "a label can't send an escape to the terminal" {

@@ -53,18 +53,32 @@ pub fn counted(count: Int, noun: Str) -> Text {
   "{count.with_commas()} {noun}{if count == 1 { "" } else { "s" }}"
 }
 
-// `days` is the arrivals as they played out at `pace`.
-pub fn lines(arrivals: [Count], labels: [Text], days: [Day], pace: Count) -> List<Text> {
+fn who_came(backlog: Count, arrived: Count) -> Text {
+  if backlog == 0 { return "{counted(arrived, "crab")} arrived" }
+
+  verb = if backlog == 1 { "was" } else { "were" }
+  "{counted(backlog, "crab")} {verb} waiting and {arrived.with_commas()} arrived"
+}
+
+// `days` is the backlog and the arrivals as they played out at `pace`.
+pub fn lines(
+  arrivals: [Count],
+  backlog: Count,
+  labels: [Text],
+  days: [Day],
+  pace: Count,
+) -> List<Text> {
   // Each line is given letter for letter, so these hold for what's read on the page.
   claim result.size == if longest_jam(days) is none { 2 } else { 3 }
   claim result[0]
-    == totals_line(arrivals.sum(), days.sum(day => day.crossed), road.left_after(days))
+    == totals_line(backlog, arrivals.sum(), days.sum(day => day.crossed), road.left_after(days))
   claim result[1] == moves_line(pace, days.count(day => day.yellow + day.red == 0), days.size)
   claim if longest_jam(days) is some(jam) {
     result[2] == jam_line(
       jam.last - jam.first + 1,
       jam.last == days.size - 1,
       labels[jam.first],
+      if jam.first == 0 { backlog } else { 0 },
       days[jam.first].arrived,
     )
   }
@@ -72,7 +86,7 @@ pub fn lines(arrivals: [Count], labels: [Text], days: [Day], pace: Count) -> Lis
   in_sea = days.sum(day => day.crossed).with_commas()
   on_road = (days.last()?.waiting() else 0).with_commas()
   var result: List<Text> = [
-    "{counted(arrivals.sum(), "crab")} arrived: {in_sea} in the sea, {on_road} on the road.",
+    "{who_came(backlog, arrivals.sum())}: {in_sea} in the sea, {on_road} on the road.",
   ]
 
   moving = days.count(day => day.is_clear()).with_commas()
@@ -82,10 +96,10 @@ pub fn lines(arrivals: [Count], labels: [Text], days: [Day], pace: Count) -> Lis
 
   if longest_jam(days) is some(jam) {
     start = labels[jam.first]
-    cause = counted(days[jam.first].arrived, "crab")
+    cause = who_came(if jam.first == 0 { backlog } else { 0 }, days[jam.first].arrived)
     length = counted(jam.days(), "day")
     so_far = if jam.last == days.size - 1 { " so far" } else { "" }
-    result.push("Longest jam: {length}{so_far}, from {start}, when {cause} arrived.")
+    result.push("Longest jam: {length}{so_far}, from {start}, when {cause}.")
   }
 
   result
@@ -175,9 +189,19 @@ spec fn amount(count: Int, noun: [u8]) -> [u8] {
   decimal_with_commas(count) + " " + noun + if count == 1 { "" } else { "s" }
 }
 
-spec fn totals_line(arrived: Int, in_sea: Int, on_road: Int) -> [u8] {
-  amount(arrived, "crab")
-    + " arrived: "
+spec fn crabs_phrase(backlog: Int, arrived: Int) -> [u8] {
+  if backlog == 0 { return amount(arrived, "crab") + " arrived" }
+
+  amount(backlog, "crab")
+    + (if backlog == 1 { " was" } else { " were" })
+    + " waiting and "
+    + decimal_with_commas(arrived)
+    + " arrived"
+}
+
+spec fn totals_line(backlog: Int, arrived: Int, in_sea: Int, on_road: Int) -> [u8] {
+  crabs_phrase(backlog, arrived)
+    + ": "
     + decimal_with_commas(in_sea)
     + " in the sea, "
     + decimal_with_commas(on_road)
@@ -194,15 +218,15 @@ spec fn moves_line(pace: Int, moves: Int, days: Int) -> [u8] {
     + "."
 }
 
-spec fn jam_line(days: Int, is_ongoing: Bool, label: [u8], arrived: Int) -> [u8] {
+spec fn jam_line(days: Int, is_ongoing: Bool, label: [u8], backlog: Int, arrived: Int) -> [u8] {
   "Longest jam: "
     + amount(days, "day")
     + (if is_ongoing { " so far" } else { "" })
     + ", from "
     + label
     + ", when "
-    + amount(arrived, "crab")
-    + " arrived."
+    + crabs_phrase(backlog, arrived)
+    + "."
 }
 
 spec fn sea_line(crabs: Split, within: Int) -> [u8] {

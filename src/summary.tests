@@ -1,10 +1,11 @@
 import ./migration { Migration }
 
-fn summary_of(counts: Str, pace: Count) -> List<Text> {
-  var migration = Migration()
+fn summary_of(counts: Str, pace: Count, backlog: Count = 0) -> List<Text> {
+  var migration = Migration(backlog)
   migration.add_line(counts)
-  days = road.play(migration.arrivals, pace)
-  lines(migration.arrivals, migration.labels, days, pace) + [advice(migration.arrivals, 0)]
+  days = road.play(migration.arrivals, pace, none, backlog)
+  lines(migration.arrivals, backlog, migration.labels, days, pace)
+    + [advice(migration.arrivals, backlog)]
 }
 
 test "a jam is traced to the day that began it" {
@@ -43,6 +44,33 @@ test "the busiest day and the longest jam may come late" {
     "At 5 a day, the sedan moved on 10 of 15 days.",
     "Longest jam: 4 days so far, from day 12, when 7 crabs arrived.",
     "Smallest daily pace that would have kept him moving: 1,500",
+  ]
+}
+
+test "a jam on the first day is put down to the backlog too" {
+  expect summary_of("1000 0 0", 1000, backlog: 1200) == [
+    "1,200 crabs were waiting and 1,000 arrived: 2,200 in the sea, 0 on the road.",
+    "At 1,000 a day, the sedan moved on 1 of 3 days.",
+    "Longest jam: 2 days, from day 1, when 1,200 crabs were waiting and 1,000 arrived.",
+    "Smallest daily pace that would have kept him moving: 2,200",
+  ]
+}
+
+test "one crab was waiting" {
+  expect summary_of("1", 1, backlog: 1)[2]
+    == "Longest jam: 1 day so far, from day 1, when 1 crab was waiting and 1 arrived."
+}
+
+test "a later jam isn't put down to the backlog" {
+  expect summary_of("0 0 11 0 0", 5, backlog: 6)[2]
+    == "Longest jam: 2 days, from day 3, when 11 crabs arrived."
+}
+
+test "a backlog that's cleared on the first day is no jam" {
+  expect summary_of("0", 5, backlog: 5) == [
+    "5 crabs were waiting and 0 arrived: 5 in the sea, 0 on the road.",
+    "At 5 a day, the sedan moved on 1 of 1 day.",
+    "Smallest daily pace that would have kept him moving: 5",
   ]
 }
 
