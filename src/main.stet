@@ -1,5 +1,5 @@
-// crabs --pace N [--within N] [FILE]
-// crabs --sample [--seed N] [--pace N] [--within N]
+// crabs --pace N [--within N] [--backlog N] [FILE]
+// crabs --sample [--seed N] [--pace N] [--within N] [--backlog N]
 //
 // Reads all of the counts, and only then prints, since the scale depends on the worst day.
 import cli
@@ -17,6 +17,7 @@ data Options {
   file: cli.FileOrDash?,  // the counts, or else standard input
   pace: Pace?,            // how many you can clear in a day
   within: Days?,          // show the crabs that wait more than N days, and the pace that avoids it
+  backlog: Backlog = 0,   // how many are already on the road before the first count
   sample: Bool,           // chart a made-up fortnight, at a pace of 12 unless you give one
   seed: Int?,             // choose another sample
   color: When = :auto,    // auto uses color on a terminal
@@ -30,11 +31,13 @@ const default_seed = 5
 type When = auto | on | off
 type Pace = Int where it >= 0, "can't be negative"
 type Days = Int where it >= 0, "can't be negative"
+type Backlog = Int where it >= 0, "can't be negative"
 
 Options is cli.Cli {
   file as "FILE",
   pace as "-p --pace N",
   within as "--within N",
+  backlog as "--backlog N",
   seed as "--seed N",
   color as "--color"
 }
@@ -42,8 +45,8 @@ Options is cli.Cli {
 type BadLine { number: Int, problem: migration.Problem }
 type NoCounts {}
 
-fn read_migration(path: Path?) -> Migration {
-  var result = Migration(), number = 0, first_with_counts = 0, has_only_pairs = true
+fn read_migration(path: Path?, backlog: Backlog) -> Migration {
+  var result = Migration(backlog), number = 0, first_with_counts = 0, has_only_pairs = true
   io.reader_or_stdin(path).each_line(line => {
     number += 1
     days_before = result.arrivals.size
@@ -63,8 +66,11 @@ fn read_migration(path: Path?) -> Migration {
 }
 
 fn load(options: Options) -> Migration {
-  if options.sample { return sample.generate(options.seed else default_seed) }
-  read_migration(options.file?.path())
+  if options.sample {
+    return sample.generate(options.seed else default_seed, options.backlog)
+  }
+
+  read_migration(options.file?.path(), options.backlog)
 }
 
 fn uses_color(when: When) -> Bool {
@@ -107,6 +113,7 @@ fn main() -> u8 {
     return match e {
       BadLine(bad) => io.report(1, "crabs: line {bad.number}: {bad.problem.message}")
       NoCounts(_) => io.report(1, "crabs: the input has no counts")
+      migration.Problem(problem) => io.report(2, "crabs: {problem.message}")  // from the sample
       io.Error(reason) => io.report(2, "crabs: {reason}")
     }
   }

@@ -147,6 +147,34 @@ test "a promise has to be a whole number of days from 0 up" with scenarios {
   })
 }
 
+test "a backlog has to be a whole number from 0 up" with scenarios {
+  with_tool(() => {
+    backlog = each("-1", "2.5", "two", "1,000", "9223372036854775808", "")
+    run = run_command("--pace 6 --backlog {backlog}", input: "8 40 9\n")
+    expect run.exit_code == 2 and run.stdout == "" and run.stderr.contains("--backlog")
+  })
+}
+
+test "a backlog with no counts is refused" with scenarios {
+  with_tool(() => {
+    expect run_command("--pace 6 --backlog 8", input: each("", "# nothing\n"))
+      == CommandResult { exit_code: 1, stderr: "crabs: the input has no counts\n" }
+  })
+}
+
+test "a backlog and the counts can't add up to more than the largest Int" with scenarios {
+  with_tool(() => {
+    message = "--backlog and the counts add up to more than 9,223,372,036,854,775,807"
+    expect run_command("--pace 6 --backlog {Int.max_value() - 3}", input: "1\n2\n1\n")
+      == CommandResult { exit_code: 1, stderr: "crabs: line 3: {message}\n" }
+
+    // The usual sample has 159 crabs.
+    expect run_command("--sample --backlog {Int.max_value() - 159}").exit_code == 0
+    expect run_command("--sample --backlog {Int.max_value() - 158}")
+      == CommandResult { exit_code: 2, stderr: "crabs: {message}\n" }
+  })
+}
+
 fn has_color(arguments: Str, has_terminal: Bool) -> Bool {
   run = run_command(arguments, has_terminal: has_terminal)
   expect run.exit_code == 0
@@ -189,13 +217,14 @@ test "options that would be ignored are refused" with scenarios {
   })
 }
 
-fn check_chart(counts: [Int], pace: Int, within: Int? = none) {
+fn check_chart(counts: [Int], pace: Int, within: Int? = none, backlog: Int = 0) {
   labels = List.filled_by(counts.size, at => "No. {at + 100}")
   input = List.filled_by(counts.size, at => "{labels[at]}: {counts[at]}\n").join("")
   promise = if within is some(days) { " --within {days}" } else { "" }
-  run = run_command("--pace {pace} --color on{promise}", input: input)
+  waiting = if backlog > 0 { " --backlog {backlog}" } else { "" }
+  run = run_command("--pace {pace} --color on{promise}{waiting}", input: input)
   expect run.exit_code == 0 and run.stderr == ""
-  page.check(run.stdout, labels, counts, pace, within)
+  page.check(run.stdout, labels, counts, pace, within, backlog)
 }
 
 // Counts that are close to the pace make jams that come and go.
@@ -246,13 +275,15 @@ fn without_promise(chart: Str) -> List<Text> {
   })
 }
 
-test "a promise changes nothing else" (counts: Fortnight, pace: Few, within: FewDays)
+test "a promise changes nothing else" (counts: Fortnight, pace: Few, within: FewDays, backlog: Few)
     with scenarios {
   with_tool(() => {
     input = counts.map(count => "{count}\n").join("")
-    plain = run_command("--pace {pace}", input: input)
-    promised = run_command("--pace {pace} --within {within}", input: input)
-    expect without_promise(promised.stdout) == without_promise(plain.stdout)
+    for options in ["--pace {pace}", "--pace {pace} --backlog {backlog}"] {
+      plain = run_command(options, input: input)
+      promised = run_command("{options} --within {within}", input: input)
+      expect without_promise(promised.stdout) == without_promise(plain.stdout)
+    }
   })
 }
 
@@ -265,6 +296,39 @@ test "late crabs are shown next to the largest counts, paces and promises" with 
   most = Int.max_value()
   half = most / 2
   with_tool(() => check_chart([half, half + 1, 0], each(0, half / 2, half, most), each(0, 1, most)))
+}
+
+type Waiting = Int where 1 <= it <= 30
+
+test "the printed chart shows a backlog" (
+  counts: Fortnight,
+  pace: Few,
+  within: FewDays,
+  backlog: Waiting,
+) with scenarios {
+  with_tool(
+    () => for unit in [1, 1_000_003] {
+      scaled = counts.map(count => count * unit)
+      check_chart(scaled, pace * unit, none, backlog * unit)
+      check_chart(scaled, pace * unit, within, backlog * unit)
+    }
+  )
+}
+
+test "the largest backlog is shown next to the largest paces and promises" with scenarios {
+  most = Int.max_value()
+  with_tool(() => check_chart([1, 0, 0], each(0, 1, most / 2, most), each(0, 1, most), most - 1))
+}
+
+test "a backlog of 0 changes nothing" (counts: Fortnight, pace: Few, within: FewDays)
+    with scenarios {
+  with_tool(() => {
+    input = counts.map(count => "{count}\n").join("")
+    for options in ["-p {pace} --color on", "-p {pace} --within {within}", "--sample"] {
+      expect run_command("{options} --backlog 0", input: input)
+        == run_command(options, input: input)
+    }
+  })
 }
 
 const readme_chart = """

@@ -19,10 +19,12 @@ data Dusk {
 
 fn Dusk.waiting(self) -> Int { @red + @yellow }
 
-// Keeps what's left of each day's arrivals, and spends the pace on the earliest first.
-fn dusks(counts: [Int], pace: Int, within: Int? = none) -> List<Dusk> {
-  var left = List<Int>(), result = List<Dusk>(), moves = 0, stuck = 0
-  for today, arrived in counts {
+// Keeps what's left of each day's arrivals, and spends the pace on the earliest first. The
+// backlog has a day of its own, before the first.
+fn dusks(counts: [Int], backlog: Int, pace: Int, within: Int? = none) -> List<Dusk> {
+  var left: List<Int> = [backlog], result = List<Dusk>(), moves = 0, stuck = 0
+  for arrived in counts {
+    today = left.size
     left.push(arrived)
     var crossed = 0
     for edit crabs in left {
@@ -130,10 +132,17 @@ fn scale_in_key(line: Str, has_promise: Bool) -> Int {
     else panic("the key has a number")
 }
 
-fn check_summary(lines: [Str], days: [Dusk], labels: [Text], pace: Int) {
+fn check_summary(lines: [Str], days: [Dusk], labels: [Text], backlog: Int, pace: Int) {
   last = days.last() else panic("a chart has a day")
   in_sea = days.sum(day => day.crossed).with_commas()
-  expect lines[0].starts_with("{days.sum(day => day.arrived).with_commas()} crab")
+  arrived = days.sum(day => day.arrived).with_commas()
+  if backlog > 0 {
+    expect lines[0].starts_with("{backlog.with_commas()} crab")
+    expect lines[0].contains(" waiting and {arrived} arrived: ")
+  } else {
+    expect lines[0].starts_with("{arrived} crab") and not lines[0].contains("waiting")
+  }
+
   expect lines[0].ends_with(": {in_sea} in the sea, {last.waiting().with_commas()} on the road.")
   expect lines[1].starts_with(
     "At {pace.with_commas()} a day, the sedan moved on {last.moves} of {days.size} day"
@@ -144,14 +153,15 @@ fn check_summary(lines: [Str], days: [Dusk], labels: [Text], pace: Int) {
   if longest > 0 and days.find_where(day => day.stuck == longest) is some(end) {
     expect lines[2].starts_with("Longest jam: {longest} day")
     expect lines[2].contains(", from {labels[end + 1 - longest]}, ")
+    expect lines[2].contains(" waiting and ") == (backlog > 0 and end + 1 == longest)
   }
 
   // The pace at the bottom works, and one less doesn't.
   figure = lines.last()?.strip_prefix("Smallest daily pace that would have kept him moving: ")
   smallest = figure?.replace(",", "").to_int() else panic("the last line gives a pace")
   counts = days.map(day => day.arrived)
-  expect dusks(counts, smallest).all(day => day.waiting() == 0)
-  expect smallest == 0 or dusks(counts, smallest - 1).any(day => day.waiting() > 0)
+  expect dusks(counts, backlog, smallest).all(day => day.waiting() == 0)
+  expect smallest == 0 or dusks(counts, backlog, smallest - 1).any(day => day.waiting() > 0)
 }
 
 // The numbers in a line of the summary.
@@ -159,11 +169,12 @@ fn figures(line: Str) -> List<Int> {
   line.replace(",", "").words().filter_map(word => word.to_int())
 }
 
-// The crabs of any run of days have those days to cross, and `within` more.
-fn needed_pace(days: [Dusk], within: Int) -> i128 {
-  var result: i128 = 0
+// The crabs of any run of days have those days to cross, and `within` more. A run from the
+// first day has the backlog ahead of it, which by itself has only `within` days.
+fn needed_pace(days: [Dusk], backlog: Int, within: Int) -> i128 {
+  var result: i128 = if backlog > 0 { backlog.ceil_div(within) } else { 0 }
   for first in 0..days.size {
-    var crabs: i128 = 0
+    var crabs: i128 = if first == 0 { backlog } else { 0 }
     for last in first..days.size {
       crabs += days[last].arrived
       time = i128(within) + (last - first + 1)
@@ -174,14 +185,14 @@ fn needed_pace(days: [Dusk], within: Int) -> i128 {
   result
 }
 
-fn check_promise(lines: [Str], days: [Dusk], pace: Int, within: Int) {
+fn check_promise(lines: [Str], days: [Dusk], backlog: Int, pace: Int, within: Int) {
   last = days.last() else panic("a chart has a day")
-  has_wait = pace > 0 and days.any(day => day.waiting() > 0)
+  has_wait = pace > 0 and (backlog > 0 or days.any(day => day.waiting() > 0))
   expect lines.size == 2 + [last.waiting() > 0, has_wait].count(is_shown => is_shown)
   expect lines[lines.size - 2].starts_with("Longest wait: ") == has_wait
 
   // The crabs that are late at one dusk are the first to cross after it.
-  var late: Int = 0
+  var late: Int = if within == 0 { min(backlog, days[0].crossed) } else { 0 }
   for at in 1..days.size {
     late += min(days[at - 1].late_red + days[at - 1].late_yellow, days[at].crossed)
   }
@@ -194,21 +205,33 @@ fn check_promise(lines: [Str], days: [Dusk], pace: Int, within: Int) {
     expect figures(lines[1]).first_items(if pace == 0 { 1 } else { 2 }).sum() == last.waiting()
   }
 
-  smallest = Int(needed_pace(days, within)).with_commas()
+  smallest = if backlog > 0 and within == 0 {
+    "none, since the backlog is already late."
+  } else {
+    Int(needed_pace(days, backlog, within)).with_commas()
+  }
+
   expect lines.last() == "Smallest daily pace with no crab late: {smallest}"
 }
 
 // `output` is in color.
-pub fn check(output: Str, labels: [Text], counts: [Int], pace: Int, within: Int? = none) {
+pub fn check(
+  output: Str,
+  labels: [Text],
+  counts: [Int],
+  pace: Int,
+  within: Int? = none,
+  backlog: Int = 0,
+) {
   lines = output.lines()
   per_crab = scale_in_key(lines[1], has_promise: within is not none)
-  days = dusks(counts, pace, within)
+  days = dusks(counts, backlog, pace, within)
   for at, dusk in days {
     rows = lines[first_strip + 3 * at..][..3].map(line => parts_of(line))
-    var backlog = if dusk.waiting() == 0 { "clear" } else { "{dusk.waiting()} left" }
+    var note = if dusk.waiting() == 0 { "clear" } else { "{dusk.waiting()} left" }
     late = dusk.late_red + dusk.late_yellow
-    if late > 0 { backlog = "{late}/{dusk.waiting()} late" }
-    expect rows.map(row => row.note) == [labels[at], "+{dusk.arrived} -{dusk.crossed}", backlog]
+    if late > 0 { note = "{late}/{dusk.waiting()} late" }
+    expect rows.map(row => row.note) == [labels[at], "+{dusk.arrived} -{dusk.crossed}", note]
     check_coast(rows, dusk, per_crab)
     check_car(rows[0].margin, rows[1].margin, dusk)
     expect screen.letters(rows[2].margin).starts_with("\"")
@@ -219,9 +242,9 @@ pub fn check(output: Str, labels: [Text], counts: [Int], pace: Int, within: Int?
   var summary = copy lines[end + 1..]
   if within is some(allowed) {
     first = if days.any(day => day.stuck > 0) { 3 } else { 2 }
-    check_promise(summary[first..summary.size - 1], days, pace, allowed)
+    check_promise(summary[first..summary.size - 1], days, backlog, pace, allowed)
     summary.remove_range(first, summary.size - 1)
   }
 
-  check_summary(summary, days, labels, pace)
+  check_summary(summary, days, labels, backlog, pace)
 }

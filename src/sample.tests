@@ -1,5 +1,3 @@
-import ./road
-
 test "whatever the seed, one bad Monday ruins Thursday" (seed: Int) {
   crabs = generate(seed)
   days = road.play(crabs.arrivals, pace)
