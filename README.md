@@ -41,6 +41,12 @@ Longest jam: 4 days, from Mon, when 15 crabs arrived.
 Smallest daily pace that would have kept him moving: 15
 ```
 
+## Starting with a backlog
+If crabs are already on the road before your first count, add `--backlog N`. They're taken to have
+arrived the day before, so they're red from the first strip on, and cross ahead of those you counted.
+
+    printf 'Mon 3\nTue 4\nWed 14\nThu 1\nFri 0\n' | ./crabs --pace 6 --backlog 8
+
 ## Keeping a promise
 If you promise that each order goes out within so many days, add `--within N`. A crab's wait is the
 day it crosses minus the day it arrives, and it's late if that's more than N. So 0 means the same day.
@@ -84,7 +90,8 @@ go on at the same pace.
 
 **The pace with no crab late is for these counts alone.** It may use the N days after the last count
 to catch up, as if nothing else needed them. So with a long N it can fall below your average day, and
-you couldn't keep to it for good.
+you couldn't keep to it for good. A backlog has already waited a day, so with one and `--within 0`
+there's no such pace, and the line says `none`.
 
 ## Input and output
 The counts come from standard input, or from a file that you name. A line has either a run of counts

@@ -690,3 +690,259 @@ test "a wait of trillions of days is exact" with scenarios {
     expect run == CommandResult { stdout: "{long_wait_chart}\n" }
   })
 }
+
+const backlog_chart = """
+  CRABS ON THE ROAD
+  >o< came today   >#< waited overnight   Each is 1 crab.
+
+  +in -out  forest        | road                | sea
+  Mon             ^^^  >o<|               >o<>#<|>o<>o< ~    ___/[][]\\>#<___
+  +3 -6     ^^^   ^   ^>o<|          :    >o<>#<|>o<>o< ~~   [=(O)=====(O)=>
+  5 left    ^   ^      >o<|                  >o<|>o<>o<~   "Five minutes, tops."
+  Tue               >o<>o<|                  >o<|>o<>o<      ___/[][]\\>o<>o<
+  +4 -6        ^^^   ^ >o<|          :       >o<|>o<>o<      [=(O)=====(O)=>
+  3 left   ^   ^   ^   >o<|                  >o<|>o<>o< ~  "The horn is no use."
+  Wed      >o<>o<>o<>o<>o<|         >o<>o<>o<>o<|>o<>o< ~~   >o</[][]\\>o<>o<
+  +14 -6   >o<>o<>o<>o<>o<|         >o<>o<>o<>o<|>o<>o<~     [=(O)=====(O)=>
+  11 left   ^^>o<>o<>o<>o<|            >o<>o<>o<|>o<>o<    "A peso each to go."
+  Thu       ^   ^      >o<|               >#<>#<|>o<>o<      >#</[][]\\>#<>#<
+  +1 -6              ^^^  |          :    >#<>#<|>o<>o< ~    [=(O)=====(O)=>
+  6 left       ^^^   ^   ^|               >o<>#<|>o<>o< ~~ "Not the wipers!"
+  Fri      ^   ^   ^      |                     |>o<>o<~     - ___/[][]\\______
+  +0 -6      ^          ^^|          :          |>o<>o<      = [=(O)=====(O)=>
+  clear           ^^^   ^ |                     |>o<>o<    "She starts!"
+
+  8 crabs were waiting and 22 arrived: 30 in the sea, 0 on the road.
+  At 6 a day, the sedan moved on 1 of 5 days.
+  Longest jam: 4 days, from Mon, when 8 crabs were waiting and 3 arrived.
+  Smallest daily pace that would have kept him moving: 14
+  """
+
+test "a backlog is red on the first day, and isn't among its arrivals" with scenarios {
+  with_tool(() => {
+    run = run_command("--pace 6 --backlog 8", input: "Mon 3\nTue 4\nWed 14\nThu 1\nFri 0\n")
+    expect run == CommandResult { stdout: "{backlog_chart}\n" }
+  })
+}
+
+const one_waiting_chart = """
+  CRABS ON THE ROAD
+  >o< came today   >#< waited overnight   Each is 1 crab.
+
+  +in -out  forest        | road                | sea
+  day 1           ^^^  >o<|                     |>o< ~~ ~    - ___/[][]\\______
+  +2 -3     ^^^   ^   ^>o<|          :          |>o<~   ~~   = [=(O)=====(O)=>
+  clear     ^   ^         |                     |>o<   ~   "Havana by lunch!"
+  day 2          >o<>o<>o<|               >o<>o<|>o<>o<        ___/[][]\\>o<___
+  +9 -5        ^^>o<>o<>o<|          :       >o<|>o<>o<        [=(O)=====(O)=>
+  4 left   ^   ^ >o<>o<>o<|                  >o<|>o< ~~ ~  "Five minutes, tops."
+  day 3      ^         >o<|                  >o<|>o<>o< ~~     ___/[][]\\>o<>o<
+  +3 -5           ^^^  >o<|          :       >o<|>o<>o<~       [=(O)=====(O)=>
+  2 left    ^^^   ^   ^>o<|                     |>o<       "The horn is no use."
+
+  1 crab was waiting and 14 arrived: 13 in the sea, 2 on the road.
+  At 5 a day, the sedan moved on 1 of 3 days.
+  Longest jam: 2 days so far, from day 2, when 9 crabs arrived.
+  Smallest daily pace that would have kept him moving: 9
+  """
+
+test "one crab was waiting, and the jam came later" with scenarios {
+  with_tool(() => {
+    run = run_command("--pace 5 --backlog 1", input: "2 9 3\n")
+    expect run == CommandResult { stdout: "{one_waiting_chart}\n" }
+  })
+}
+
+const late_backlog_chart = """
+  CRABS ON THE ROAD
+  >o< came today   >#< waited overnight   >!< late   Each is up to 2 crabs.
+
+  +in -out  forest        | road                | sea
+  Mon             ^^^  >o<|               >#<>#<|>o< ~~ ~    ___/[][]\\>#<___
+  +1 -4     ^^^   ^   ^   |          :    >o<>#<|>o<~   ~~   [=(O)=====(O)=>
+  8 left    ^   ^         |                  >#<|      ~   "Five minutes, tops."
+  Tue                ^^^  |                  >!<|>o<         ___/[][]\\>#<>#<
+  +0 -4        ^^^   ^   ^|          :       >!<|>o< ~       [=(O)=====(O)=>
+  3/4 late ^   ^   ^      |                     |~   ~~ ~  "The horn is no use."
+  Wed        ^          ^^|                     |>o<~   ~~   - ___/[][]\\______
+  +0 -4           ^^^   ^ |          :          |>o<   ~     = [=(O)=====(O)=>
+  clear     ^^^   ^   ^   |                     | ~        "She starts!"
+  Thu       ^   ^      >o<|                     |>o< ~         - ___/[][]\\______
+  +2 -2              ^^^  |          :          |~   ~~ ~      = [=(O)=====(O)=>
+  clear        ^^^   ^   ^|                     |   ~   ~~ "Havana by lunch!"
+  Fri      ^   ^ >o<>o<>o<|            >o<>o<>o<|>o<   ~         ___/[][]\\>o<___
+  +18 -4     ^   >o<>o<>o<|          :    >o<>o<|>o<             [=(O)=====(O)=>
+  14 left        >o<>o<>o<|               >o<>o<| ~~ ~     "After you, señora."
+
+  11 crabs were waiting and 21 arrived: 18 in the sea, 14 on the road.
+  At 4 a day, the sedan moved on 2 of 5 days.
+  Longest jam: 2 days, from Mon, when 11 crabs were waiting and 1 arrived.
+  Within 2 days: 15 crossed on time (83%) and 3 crossed late.
+  Still on the road: 8 will cross on time and 6 late, the last in 4 days.
+  Longest wait: 4 days, for crabs from Fri.
+  Smallest daily pace with no crab late: 6
+  Smallest daily pace that would have kept him moving: 18
+  """
+
+test "a backlog grows late, though a later day waits longer" with scenarios {
+  with_tool(() => {
+    run = run_command(
+      "--pace 4 --backlog 11 --within 2",
+      input: "Mon 1\nTue 0\nWed 0\nThu 2\nFri 18\n",
+    )
+    expect run == CommandResult { stdout: "{late_backlog_chart}\n" }
+  })
+}
+
+const tied_wait_chart = """
+  CRABS ON THE ROAD
+  >o< came today   >#< waited overnight   >!< late   Each is up to 2 crabs.
+
+  +in -out    forest        | road                | sea
+  2027-01-04        ^^^   ^ |               >#<>#<|>o< ~~ ~    ___/[][]\\>#<___
+  +0 -5       ^^^   ^   ^   |          :    >#<>#<|>o<~   ~~   [=(O)=====(O)=>
+  11 left     ^   ^         |               >#<>#<|>o<   ~   "Five minutes, tops."
+  2027-01-05           ^^>o<|               >o<>#<|>o<         ___/[][]\\>#<>#<
+  +1 -5          ^^^   ^   ^|          :       >#<|>o< ~       [=(O)=====(O)=>
+  7 left     ^   ^   ^      |                  >#<|>o< ~~ ~  "The horn is no use."
+  2027-01-06   ^          ^^|                  >!<|>o<~   ~~   ___/[][]\\>#<>#<
+  +0 -5             ^^^   ^ |          :          |>o<   ~     [=(O)=====(O)=>
+  1/2 late    ^^^   ^   ^   |                     |>o<       "A peso each to go."
+  2027-01-07  ^   ^      >o<|                     |>o< ~       - ___/[][]\\______
+  +2 -4                ^^^  |          :          |>o< ~~ ~    = [=(O)=====(O)=>
+  clear          ^^^   ^   ^|                     |   ~   ~~ "She starts!"
+  2027-01-08 ^  >o<>o<>o<>o<|            >o<>o<>o<|>o<   ~       ___/[][]\\>o<___
+  +23 -5       ^>o<>o<>o<>o<|          : >o<>o<>o<|>o<           [=(O)=====(O)=>
+  18 left       >o<>o<>o<>o<|            >o<>o<>o<|>o< ~     "After you, señora."
+
+  16 crabs were waiting and 26 arrived: 24 in the sea, 18 on the road.
+  At 5 a day, the sedan moved on 1 of 5 days.
+  Longest jam: 3 days, from 2027-01-04, when 16 crabs were waiting and 0 arrived.
+  Within 3 days: 23 crossed on time (95%) and 1 crossed late.
+  Still on the road: 15 will cross on time and 3 late, the last in 4 days.
+  Longest wait: 4 days, for crabs from before 2027-01-04.
+  Smallest daily pace with no crab late: 6
+  Smallest daily pace that would have kept him moving: 23
+  """
+
+test "a backlog's wait wins a tie" with scenarios {
+  with_tool(() => {
+    scenarios.write_file(
+      "orders.csv",
+      "2027-01-04,0\n2027-01-05,1\n2027-01-06,0\n2027-01-07,2\n2027-01-08,23\n",
+    )
+    run = run_command("--pace 5 --backlog 16 --within 3 orders.csv")
+    expect run == CommandResult { stdout: "{tied_wait_chart}\n" }
+  })
+}
+
+const stuck_backlog_chart = """
+  CRABS ON THE ROAD
+  >o< came today   >#< waited overnight   Each is up to 135 crabs.
+
+  +in -out   forest        | road                | sea
+  Mon              ^^^   ^ |            >#<>#<>#<|~   ~~ ~    ___/[][]\\>#<___
+  +0 -0      ^^^   ^   ^   |          : >#<>#<>#<|   ~   ~~   [=(O)=====(O)=>
+  1200 left  ^   ^         |            >#<>#<>#<|      ~   "Five minutes, tops."
+  Tue          >o<>o<>o<>o<|>o<>o<>o<>o<>#<>#<>#<| ~          ___/[][]\\>#<>#<
+  +1500 -0     >o<>o<>o<>o<|>o<>o<>o<>o<>#<>#<>#<| ~~ ~       [=(O)=====(O)=>
+  2700 left ^  >o<>o<>o<>o<|>o<>o<>o<>o<>#<>#<>#<|~   ~~ ~  "The horn is no use."
+
+  1,200 crabs were waiting and 1,500 arrived: 0 in the sea, 2,700 on the road.
+  At 0 a day, the sedan moved on 0 of 2 days.
+  Longest jam: 2 days so far, from Mon, when 1,200 crabs were waiting and 0 arrived.
+  Smallest daily pace that would have kept him moving: 1,500
+  """
+
+test "at a pace of 0, a backlog stays on the road" with scenarios {
+  with_tool(() => {
+    run = run_command("--pace 0 --backlog 1200", input: "Mon 0\nTue 1500\n")
+    expect run == CommandResult { stdout: "{stuck_backlog_chart}\n" }
+  })
+}
+
+const backlog_sample_chart = """
+  CRABS ON THE ROAD
+  >o< came today   >#< waited overnight   Each is up to 3 crabs.
+
+  +in -out  forest        | road                | sea
+  Sun 1           ^^^  >o<|               >o<>#<|>o<>o< ~    ___/[][]\\>#<___
+  +7 -12    ^^^   ^   ^>o<|          :    >o<>#<|>o<~   ~~   [=(O)=====(O)=>
+  15 left   ^   ^      >o<|               >o<>#<|>o<   ~   "Five minutes, tops."
+  Mon 2    >o<>o<>o<>o<>o<|   >o<>o<>o<>o<>o<>#<|>o<>o<      ___/[][]\\>#<>#<
+  +43 -12  >o<>o<>o<>o<>o<|      >o<>o<>o<>o<>o<|>o< ~       [=(O)=====(O)=>
+  46 left  >o<>o<>o<>o<>o<|      >o<>o<>o<>o<>o<|>o< ~~ ~  "The horn is no use."
+  Tue 3      ^         >o<|      >o<>#<>#<>#<>#<|>o<>o< ~~   >#</[][]\\>#<>#<
+  +9 -12          ^^^  >o<|      >o<>#<>#<>#<>#<|>o<   ~     [=(O)=====(O)=>
+  43 left   ^^^   ^   ^>o<|      >o<>#<>#<>#<>#<|>o<       "A peso each to go."
+  Wed 4     ^   ^   >o<>o<|      >o<>#<>#<>#<>#<|>o<>o<      >#</[][]\\>#<>#<
+  +10 -12            ^^>o<|      >o<>#<>#<>#<>#<|>o< ~~ ~    [=(O)=====(O)=>
+  41 left      ^^^   ^ >o<|      >o<>o<>#<>#<>#<|>o<~   ~~ "Not the wipers!"
+  Thu 5    ^   ^   ^   >o<|      >o<>#<>#<>#<>#<|>o<>o<~     >#</[][]\\>#<>#<
+  +9 -12     ^         >o<|         >o<>#<>#<>#<|>o<         [=(O)=====(O)=>
+  38 left         ^^^  >o<|         >o<>#<>#<>#<|>o< ~     "Engine's off."
+  Fri 6     ^^^   ^ >o<>o<|      >o<>o<>#<>#<>#<|>o<>o< ~    >#</[][]\\>#<>#<
+  +10 -12   ^   ^      >o<|         >o<>#<>#<>#<|>o<~   ~~   [=(O)=====(O)=>
+  36 left            ^^>o<|         >o<>#<>#<>#<|>o<   ~   "They've wed by now."
+  Sat 7        ^^^   ^ >o<|         >o<>#<>#<>#<|>o<>o<      >#</[][]\\>#<>#<
+  +9 -12   ^   ^   ^   >o<|         >o<>#<>#<>#<|>o< ~       [=(O)=====(O)=>
+  33 left    ^         >o<|            >o<>#<>#<|>o< ~~ ~  "Forward my mail."
+  Sun 8           ^^>o<>o<|         >o<>#<>#<>#<|>o<>o< ~~   >#</[][]\\>#<>#<
+  +10 -12   ^^^   ^   ^>o<|         >o<>o<>#<>#<|>o<   ~     [=(O)=====(O)=>
+  31 left   ^   ^      >o<|            >o<>#<>#<|>o<       "It's their car now."
+  Mon 9              ^^>o<|         >o<>#<>#<>#<|>o<>o<      >#</[][]\\>#<>#<
+  +8 -12       ^^^   ^ >o<|          : >o<>#<>#<|>o< ~~ ~    [=(O)=====(O)=>
+  27 left  ^   ^   ^   >o<|            >o<>#<>#<|>o<~   ~~ "I planted tomatoes."
+  Tue 10     ^         >o<|            >o<>#<>#<|>o<>o<~     >#</[][]\\>#<>#<
+  +8 -12          ^^^  >o<|          : >o<>#<>#<|>o<         [=(O)=====(O)=>
+  23 left   ^^^   ^   ^>o<|               >o<>#<|>o< ~     "We play dominoes."
+  Wed 11    ^   ^   >o<>o<|            >o<>#<>#<|>o<>o< ~    >#</[][]\\>#<>#<
+  +11 -12            ^^>o<|          : >o<>o<>#<|>o<~   ~~   [=(O)=====(O)=>
+  22 left      ^^^   ^ >o<|               >o<>#<|>o<   ~   "What was Havana?"
+  Thu 12   ^   ^   ^   >o<|            >o<>#<>#<|>o<>o<      >#</[][]\\>#<>#<
+  +7 -12     ^         >o<|          :    >o<>#<|>o< ~       [=(O)=====(O)=>
+  17 left         ^^^  >o<|               >o<>#<|>o< ~~ ~  "I walk sideways."
+  Fri 13    ^^^   ^   ^>o<|               >o<>#<|>o<>o< ~~   >#</[][]\\>#<>#<
+  +8 -12    ^   ^      >o<|          :    >o<>#<|>o<   ~     [=(O)=====(O)=>
+  13 left            ^^>o<|                  >o<|>o<       "We live here."
+  Sat 14       ^^^  >o<>o<|               >o<>#<|>o<>o<      >o</[][]\\>#<>o<
+  +10 -12  ^   ^   ^   >o<|          :    >o<>o<|>o< ~~ ~    [=(O)=====(O)=>
+  11 left    ^         >o<|                  >o<|>o<~   ~~ "I molt on Tuesday."
+
+  20 crabs were waiting and 159 arrived: 168 in the sea, 11 on the road.
+  At 12 a day, the sedan moved on 0 of 14 days.
+  Longest jam: 14 days so far, from Sun 1, when 20 crabs were waiting and 7 arrived.
+  Smallest daily pace that would have kept him moving: 43
+  """
+
+test "the sample takes a backlog" with scenarios {
+  with_tool(() => {
+    run = run_command("--sample --backlog 20")
+    expect run == CommandResult { stdout: "{backlog_sample_chart}\n" }
+  })
+}
+
+const no_backlog_chart = """
+  CRABS ON THE ROAD
+  >o< came today   >#< waited overnight   Each is 1 crab.
+
+  +in -out  forest        | road                | sea
+  Mon            >o<>o<>o<|                  >o<|>o<>o< ~    ___/[][]\\>o<___
+  +9 -6     ^^^  >o<>o<>o<|          :       >o<|>o<>o< ~~   [=(O)=====(O)=>
+  3 left    ^   ^>o<>o<>o<|                  >o<|>o<>o<~   "Five minutes, tops."
+  Tue                ^^>o<|                     |>o<>o<      - ___/[][]\\______
+  +2 -5        ^^^   ^ >o<|          :          |>o<>o<      = [=(O)=====(O)=>
+  clear    ^   ^   ^      |                     |>o< ~~ ~  "She starts!"
+
+  11 crabs arrived: 11 in the sea, 0 on the road.
+  At 6 a day, the sedan moved on 1 of 2 days.
+  Longest jam: 1 day, from Mon, when 9 crabs arrived.
+  Smallest daily pace that would have kept him moving: 9
+  """
+
+test "a backlog of 0 is never mentioned" with scenarios {
+  with_tool(() => {
+    run = run_command("--pace 6 --backlog 0", input: "Mon 9\nTue 2\n")
+    expect run == CommandResult { stdout: "{no_backlog_chart}\n" }
+  })
+}

@@ -46,6 +46,14 @@ expect_line 'Within 1 day: 1,000,000 crossed on time (100%) and 0 crossed late.'
 expect_line 'Longest wait: 9,223,372,036,853,775,807 days, for crabs from day 1000000.'
 expect_line "$promise_line 4,611,686,018,426,887,904"
 
+# The largest backlog that leaves room for a million days holds up every one of them.
+awk 'BEGIN { for (day = 1; day <= 1000000; day++) print 1 }' > million
+"$PROGRAM" --pace 1 --within 2 --backlog 9223372036853775807 million | tail > out
+expect_line 'Within 2 days: 2 crossed on time (0%) and 999,998 crossed late.'
+expect_line 'Longest wait: 9,223,372,036,853,775,807 days, for crabs from before day 1.'
+expect_line "$promise_line 4,611,686,018,426,887,904"
+expect_line "$pace_line 9,223,372,036,853,775,808"
+
 # A bad line stops it before anything is drawn.
 code=0
 printf 'Mon 4\nTue lots\n' | "$PROGRAM" --pace 3 > out 2> err || code=$?
