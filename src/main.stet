@@ -46,6 +46,8 @@ type BadLine { number: Int, problem: migration.Problem }
 type NoCounts {}
 
 fn read_migration(path: Path?, backlog: Backlog) -> Migration {
+  claim if succeeds { result.backlog == backlog }
+
   var result = Migration(backlog), number = 0, first_with_counts = 0, has_only_pairs = true
   io.reader_or_stdin(path).each_line(line => {
     number += 1
@@ -90,11 +92,13 @@ fn main() -> u8 {
   claim before Console.print(_) { read_migration never failed }
   claim if read_migration failed BadLine(_) { result == 1 }
 
-  // What's charted is what was read, at the pace and with the promise that were asked for.
+  // What's charted is what was read, with the backlog, the pace and the promise that were asked
+  // for.
   claim before chart.draw(charted, its_pace, its_promise, _) {
     any cli.read<Options>(_, _, _, _, _) returned asked {
       its_pace == (asked.pace else sample.pace)
         and its_promise == asked.within
+        and charted.backlog == asked.backlog
         and any load(_) returned loaded {
           charted.arrivals == loaded.arrivals and charted.labels == loaded.labels
         }

@@ -28,7 +28,7 @@ test "the tally is that of a queue of single crabs" (
   }
 
   last_day = days.size - 1
-  expect last_day + days_to_clear(days[last_day], pace)
+  expect last_day + days_to_clear(days[last_day].waiting(), pace)
     == max(trips.last()?.crossed else 0, last_day)
 }
 

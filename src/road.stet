@@ -41,32 +41,33 @@ fn pass_day(overnight: Count, arrived: Count, pace: Count) -> Day {
   }
 }
 
-pub spec fn left_after(days: [Day]) -> Int {
-  if days.last() is some(day) { day.yellow + day.red } else { 0 }
+pub spec fn left_after(days: [Day], backlog: Count) -> Int {
+  if days.last() is some(day) { day.yellow + day.red } else { backlog }
 }
 
-// How many crabs arrive in the first `days` days. None come after the last count.
-pub spec fn arrived_by(arrivals: [Count], days: Int) -> Int {
-  arrivals[..max(min(days, arrivals.size), 0)].sum()
+// How many crabs have arrived by the end of the first `days` days. The backlog came the day before
+// them, and none come after the last count.
+pub spec fn arrived_by(arrivals: [Count], backlog: Count, days: Int) -> Int {
+  if days < 0 { 0 } else { backlog + arrivals[..min(days, arrivals.size)].sum() }
 }
 
 // How many cross in the first `days` days, which may run past the last count. They cross in order
 // of arrival, so these are the first to have arrived.
-pub spec fn crossed_by(arrivals: [Count], pace: Count, days: Int) -> Int {
-  claim 0 <= result <= arrived_by(arrivals, days)
+pub spec fn crossed_by(arrivals: [Count], backlog: Count, pace: Count, days: Int) -> Int {
+  claim 0 <= result <= arrived_by(arrivals, backlog, days)
 
   if days <= 0 { return 0 }
-  min(crossed_by(arrivals, pace, days - 1) + pace, arrived_by(arrivals, days))
+  min(crossed_by(arrivals, backlog, pace, days - 1) + pace, arrived_by(arrivals, backlog, days))
 }
 
-// Whether `days` have the arrivals, the backlogs and the total in the sea that they should.
-pub spec fn is_played(days: [Day], arrivals: [Count], pace: Count) -> Bool {
+// Whether `days` have the arrivals, the queues and the total in the sea that they should.
+pub spec fn is_played(days: [Day], arrivals: [Count], backlog: Count, pace: Count) -> Bool {
   days.size == arrivals.size
-    and days.sum(day => day.crossed) == crossed_by(arrivals, pace, days.size)
+    and days.sum(day => day.crossed) == crossed_by(arrivals, backlog, pace, days.size)
     and every at in 0..days.size {
       days[at].arrived == arrivals[at]
         and days[at].yellow + days[at].red
-          == arrived_by(arrivals, at + 1) - crossed_by(arrivals, pace, at + 1)
+          == arrived_by(arrivals, backlog, at + 1) - crossed_by(arrivals, backlog, pace, at + 1)
     }
 }
 
@@ -78,29 +79,35 @@ pub fn play(
   within: Count? = none,
   backlog: Count = 0,
 ) -> List<Day> {
-  proved require arrivals.sum() <= Int.max_value()
+  proved require backlog + arrivals.sum() <= Int.max_value()
   claim never panics
   claim result.size == arrivals.size
   claim every i in 0..result.size {
-    result[i].arrived == arrivals[i] and is_fair(result[i], left_after(result[..i]), pace)
+    result[i].arrived == arrivals[i] and is_fair(result[i], left_after(result[..i], backlog), pace)
   }
 
-  // At each dusk, every crab that has arrived is either in the sea or on the road.
+  // At each dusk, every crab that was waiting or has arrived is either in the sea or on the road.
   claim every n in 0..=result.size {
-    arrivals[..n].sum() == result[..n].sum(day => day.crossed) + left_after(result[..n])
+    backlog + arrivals[..n].sum()
+      == result[..n].sum(day => day.crossed) + left_after(result[..n], backlog)
   }
 
   claim every n in 0..=result.size {
-    left_after(result[..n]) == arrived_by(arrivals, n) - crossed_by(arrivals, pace, n)
+    left_after(result[..n], backlog)
+      == arrived_by(arrivals, backlog, n) - crossed_by(arrivals, backlog, pace, n)
   }
 
-  claim is_played(result, arrivals, pace)
+  claim is_played(result, arrivals, backlog, pace)
 
   // The late crabs are those that arrived `within` or more days ago, and haven't crossed.
   claim every i in 0..result.size {
     result[i].late
       == if within is some(allowed) {
-        max(arrived_by(arrivals, i + 1 - allowed) - crossed_by(arrivals, pace, i + 1), 0)
+        max(
+          arrived_by(arrivals, backlog, i + 1 - allowed)
+            - crossed_by(arrivals, backlog, pace, i + 1),
+          0,
+        )
       } else {
         0
       }
@@ -109,10 +116,12 @@ pub fn play(
   var days = List<Day>(), overnight = backlog
   var not_due: Count = 0  // These were counted too lately to be late, wherever they are now.
   for at, arrived in arrivals {
-    invariant days.size == at and overnight == left_after(days)
-    invariant overnight == arrived_by(arrivals, at) - crossed_by(arrivals, pace, at)
+    invariant days.size == at and overnight == left_after(days, backlog)
+    invariant overnight
+      == arrived_by(arrivals, backlog, at) - crossed_by(arrivals, backlog, pace, at)
     invariant if within is some(allowed) {
-      not_due == arrived_by(arrivals, at) - arrived_by(arrivals, at - allowed)
+      not_due
+        == arrived_by(arrivals, backlog, at) - arrived_by(arrivals, backlog, max(at - allowed, 0))
     }
 
     var day = pass_day(overnight, arrived, pace)
@@ -131,10 +140,28 @@ pub fn play(
   days
 }
 
-pub proof fn promise_changes_no_crossing(arrivals: [Count], pace: Count, within: Count) {
-  require arrivals.sum() <= Int.max_value()
+pub proof fn promise_changes_no_crossing(
+  arrivals: [Count],
+  backlog: Count,
+  pace: Count,
+  within: Count,
+) {
+  require backlog + arrivals.sum() <= Int.max_value()
   claim every i in 0..arrivals.size {
-    Day { ..play(arrivals, pace, within)[i], late: 0 } == play(arrivals, pace)[i]
+    Day { ..play(arrivals, pace, within, backlog)[i], late: 0 }
+      == play(arrivals, pace, none, backlog)[i]
+  }
+}
+
+// No crab that was counted jumps the queue: while any of the backlog is left, all of them are still
+// on the road behind it, and only that day's are yellow.
+pub proof fn backlog_crosses_first(arrivals: [Count], backlog: Count, pace: Count) {
+  require backlog + arrivals.sum() <= Int.max_value()
+  claim every at, day in play(arrivals, pace, none, backlog) {
+    left = backlog - pace * (at + 1)
+    if left >= 0 {
+      day.crossed == pace and day.yellow == arrivals[at] and day.red == left + arrivals[..at].sum()
+    }
   }
 }
 
@@ -145,7 +172,8 @@ pub fn smallest_pace(arrivals: [Count], backlog: Count) -> Count {
   max(backlog + first, arrivals.max() else 0)
 }
 
-pub proof fn smallest_pace_is_exact(arrivals: [Count], pace: Count) {
-  require arrivals.sum() <= Int.max_value()
-  claim play(arrivals, pace).all(day => day.is_clear()) == (pace >= smallest_pace(arrivals, 0))
+pub proof fn smallest_pace_is_exact(arrivals: [Count], backlog: Count, pace: Count) {
+  require backlog + arrivals.sum() <= Int.max_value()
+  claim play(arrivals, pace, none, backlog).all(day => day.is_clear())
+    == (pace >= smallest_pace(arrivals, backlog))
 }

@@ -70,8 +70,12 @@ pub fn lines(
 ) -> List<Text> {
   // Each line is given letter for letter, so these hold for what's read on the page.
   claim result.size == if longest_jam(days) is none { 2 } else { 3 }
-  claim result[0]
-    == totals_line(backlog, arrivals.sum(), days.sum(day => day.crossed), road.left_after(days))
+  claim result[0] == totals_line(
+    backlog,
+    arrivals.sum(),
+    days.sum(day => day.crossed),
+    road.left_after(days, backlog),
+  )
   claim result[1] == moves_line(pace, days.count(day => day.yellow + day.red == 0), days.size)
   claim if longest_jam(days) is some(jam) {
     result[2] == jam_line(
@@ -84,7 +88,7 @@ pub fn lines(
   }
 
   in_sea = days.sum(day => day.crossed).with_commas()
-  on_road = (days.last()?.waiting() else 0).with_commas()
+  on_road = (days.last()?.waiting() else backlog).with_commas()
   var result: List<Text> = [
     "{who_came(backlog, arrivals.sum())}: {in_sea} in the sea, {on_road} on the road.",
   ]
@@ -114,10 +118,11 @@ pub fn promise_lines(
   pace: Count,
   within: Count,
 ) -> List<Text> {
-  proved require road.is_played(days, arrivals, pace) and arrivals.sum() <= Int.max_value()
+  proved require road.is_played(days, arrivals, backlog, pace)
+    and backlog + arrivals.sum() <= Int.max_value()
 
   // These are given letter for letter too.
-  spec left = road.left_after(days)
+  spec left = road.left_after(days, backlog)
   spec has_wait = pace > 0 and promise.longest_wait(days, backlog, pace) is not none
   claim result.size == 2 + (if left > 0 { 1 } else { 0 }) + (if has_wait { 1 } else { 0 })
   claim result[0] == sea_line(promise.tally(days, backlog, pace, within).in_sea, within)
@@ -136,9 +141,8 @@ pub fn promise_lines(
 
   tally = promise.tally(days, backlog, pace, within)
   var result: List<Text> = [sea_report(tally.in_sea, within)]
-  if days.last() is some(last) and not last.is_clear() {
-    result.push(road_report(tally.on_road, last, pace))
-  }
+  on_road = days.last()?.waiting() else backlog
+  if on_road > 0 { result.push(road_report(tally.on_road, on_road, pace)) }
 
   if pace > 0 and promise.longest_wait(days, backlog, pace) is some(wait) {
     arrival = if wait.since < 0 { "before {labels[0]}" } else { labels[wait.since] }
@@ -162,16 +166,16 @@ fn sea_report(crabs: Split, within: Count) -> Text {
   "Within {counted(within, "day")}: {on_time} crossed on time{share} and {late} crossed late."
 }
 
-fn road_report(crabs: Split, last: Day, pace: Count) -> Text {
-  claim result == road_line(crabs, last.yellow + last.red, pace)
+fn road_report(crabs: Split, left: Count, pace: Count) -> Text {
+  claim result == road_line(crabs, left, pace)
 
   if pace == 0 {
-    return "Still on the road: {last.waiting().with_commas()} will never cross."
+    return "Still on the road: {left.with_commas()} will never cross."
   }
 
   on_time = crabs.on_time.with_commas()
   late = crabs.late.with_commas()
-  length = counted(promise.days_to_clear(last, pace), "day")
+  length = counted(promise.days_to_clear(left, pace), "day")
   "Still on the road: {on_time} will cross on time and {late} late, the last in {length}."
 }
 
