@@ -117,20 +117,25 @@ that. It exits with 1 for bad counts, with 2 for a wrong option or a file that i
 with 101 if the chart can't be written.
 
 ## What's proved
-These hold whatever the counts, the pace and the promise. `stet prove --list-claims` has their exact
-words.
+These hold whatever the counts, the starting backlog, the pace and the promise.
+`stet prove --list-claims` has their exact words.
 
 **The backlog**
-- At the end of each day, every crab that has arrived is either on the road or in the sea.
+- At the end of each day, every crab that was waiting at the start or has arrived since is either on
+  the road or in the sea.
 - Each day as many cross as the pace allows, and none of that day's arrivals crosses while an older
   crab waits. Those left from earlier days are counted as red, and the others as yellow.
-- No backlog overflows. A day that would take the total past the largest 64-bit integer is refused,
-  and so is its line.
+- While any of the starting backlog is left, it's red, and every crab that was counted is still on
+  the road.
+- No backlog overflows. A day that would take the total, with the starting backlog, past the largest
+  64-bit integer is refused, and so is its line.
 
-**The promise.** These take it that crabs cross in order of arrival, and that you go on at the same
-pace after the last count. Each proof stops at the figure that's worked out.
+**The promise.** These take it that crabs cross in order of arrival, that the starting backlog arrived
+the day before the first count, and that you go on at the same pace after the last. Each proof stops
+at the figure that's worked out.
 - At the pace that's found for a promise, every crab crosses on time. At any smaller one, some crab
-  is late or never crosses. It's 0 only if no crabs came.
+  is late or never crosses. It's 0 only if no crabs came or were waiting. None is found just when
+  every pace would leave a crab late, which is with a starting backlog and `--within 0`.
 - At each dusk, the crabs counted as late are those on the road that arrived N or more days before.
 - Every crab is counted once, as in the sea or on the road, and as on time or late, and each count is
   right.
@@ -144,8 +149,8 @@ pace after the last count. Each proof stops at the figure that's worked out.
 - If a line of input is refused, no part of the chart is printed, and the exit code is 1.
 
 **The chart's parts.** Each proof here stops at the row or the sentence that's made. Each part is
-proved to be given the right day, out of the counts that were read and at the pace and with the
-promise that were asked for. Putting the parts together on the page is only tested.
+proved to be given the right day, out of the counts that were read and with the starting backlog, the
+pace and the promise that were asked for. Putting the parts together on the page is only tested.
 - One scale has room for every day, and it's no coarser than the worst day needs, with one place on
   the road to spare.
 - A day's strip has as many red blocks, and as many yellow ones, as there are such crabs on the
@@ -159,7 +164,8 @@ promise that were asked for. Putting the parts together on the page is only test
 - The driver says one of the remarks for his mood, and a longer wait never puts him in a more
   hopeful one. He's cruising or freed exactly when the road is empty.
 - The summary's figures are right, letter for letter. The jam that it names is the longest, and the
-  earliest of those, with the label and the arrivals of its first day.
+  earliest of those, with the label and the arrivals of its first day. The starting backlog is in
+  the first line if it's above 0, and in the jam's if that jam also starts on the first day.
 - The promise's lines give the figures above, letter for letter, and each is left out just when it
   should be. The days until the last crab crosses are the backlog divided by the pace, rounded up.
 
@@ -169,6 +175,8 @@ promise that were asked for. Putting the parts together on the page is only test
 - The layout: the key, the labels and numbers on the left, where things are in a strip, the car's
   roof, the other colors, the color codes, and the width of 80 columns.
 - That `--within` leaves the rest of the page alone, and which of a color's blocks are marked.
+- That `--backlog 0` prints the same page as no `--backlog`, and that a backlog too large for the
+  sample exits with 2.
 - How many days each of the driver's moods lasts, and that he uses all of a mood's remarks
   before he repeats one.
 
