@@ -236,6 +236,8 @@ pub fn smallest_pace(arrivals: [Count], backlog: Count, within: Count) -> Count?
   while low < high {
     // The answer lies from low to high.
     invariant low <= high and is_kept(arrivals, backlog, high, within)
+
+    // Every pace below low is too slow.
     invariant low == 0 or not is_kept(arrivals, backlog, low - 1, within)
 
     middle = low + (high - low) / 2
@@ -252,8 +254,6 @@ pub fn smallest_pace(arrivals: [Count], backlog: Count, within: Count) -> Count?
 
 proof fn standing_still(arrivals: [Count], backlog: Count, within: Count) {
   claim if is_kept(arrivals, backlog, 0, within) { backlog + arrivals.sum() == 0 }
-
-  prove every days in 0..=arrivals.size + within { crossed_by(arrivals, backlog, 0, days) == 0 }
 }
 
 proof fn faster_keeps_it(
