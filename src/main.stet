@@ -100,7 +100,9 @@ fn main() -> u8 {
         and its_promise == asked.within
         and charted.backlog == asked.backlog
         and any load(_) returned loaded {
-          charted.arrivals == loaded.arrivals and charted.labels == loaded.labels
+          charted.backlog == loaded.backlog
+            and charted.arrivals == loaded.arrivals
+            and charted.labels == loaded.labels
         }
     }
   }
