@@ -120,60 +120,64 @@ with 101 if the chart can't be written.
 These hold whatever the counts, the starting backlog, the pace and the promise.
 `stet prove --list-claims` has their exact words.
 
-**The backlog**
+Most of the proofs end at a figure, a row of the picture or a sentence of the summary. Each of those
+is proved to come from the counts that were read and the options that you gave. Putting them together
+on the page is only tested.
+
+**The road**
 - At the end of each day, every crab that was waiting at the start or has arrived since is either on
   the road or in the sea.
 - Each day as many cross as the pace allows, and none of that day's arrivals crosses while an older
   crab waits. Those left from earlier days are counted as red, and the others as yellow.
-- While any of the starting backlog is left, it's red, and every crab that was counted is still on
+- While any of the starting backlog is left, it's red, and every crab that you counted is still on
   the road.
-- No backlog overflows. A day that would take the total, with the starting backlog, past the largest
-  64-bit integer is refused, and so is its line.
+- No chart is drawn if the starting backlog and the counts add up to more than the largest 64-bit
+  integer. That you get a message for this, and not a crash, is only tested.
 
-**The promise.** These take it that crabs cross in order of arrival, that the starting backlog arrived
-the day before the first count, and that you go on at the same pace after the last. Each proof stops
-at the figure that's worked out.
-- At the pace that's found for a promise, every crab crosses on time. At any smaller one, some crab
-  is late or never crosses. It's 0 only if no crabs came or were waiting. None is found just when
-  every pace would leave a crab late, which is with a starting backlog and `--within 0`.
+**The promise.** These suppose that crabs cross in order of arrival, that the starting backlog arrived
+the day before the first count, and that you go on at the same pace after the last.
+- At the "pace with no crab late", every crab crosses on time. At any smaller one, some crab is late
+  or never crosses. It's 0 only if there are no crabs at all. It's `none` exactly when you have a
+  starting backlog and `--within 0`, and then every pace leaves a crab late.
 - At each dusk, the crabs counted as late are those on the road that arrived N or more days before.
 - Every crab is counted once, as in the sea or on the road, and as on time or late, and each count is
   right.
-- No crab waits longer than the longest wait, and the day that's named is the earliest with a crab
-  that waits that long.
-- None of those figures overflows, and a promise changes no day's crossings or backlog.
+- At any pace above 0, no crab waits longer than the "longest wait". The day that's named is the
+  earliest with a crab that waits that long.
+- A promise doesn't change how many cross on any day, or how many are left.
 
-**What's printed**
-- The last line gives a pace that leaves the road empty at every dusk, and no smaller pace does.
-  This proof runs from the counts that were read to the text that's printed.
-- If a line of input is refused, no part of the chart is printed, and the exit code is 1.
-
-**The chart's parts.** Each proof here stops at the row or the sentence that's made. Each part is
-proved to be given the right day, out of the counts that were read and with the starting backlog, the
-pace and the promise that were asked for. Putting the parts together on the page is only tested.
+**The picture**
 - One scale has room for every day, and it's no coarser than the worst day needs, with one place on
   the road to spare.
 - A day's strip has as many red blocks, and as many yellow ones, as there are such crabs on the
   road, rounded up to the scale. So even one waiting crab shows. The day's arrivals and crossings
-  are all drawn too. The proof counts colors, and doesn't say where in the strip they are.
+  are all drawn too.
 - Its red blocks have as many `!` marks as there are late red crabs, rounded up to the scale, and the
   same goes for yellow. So even one late crab shows.
 - The car's wheels move on to the next of three stops exactly when the road is empty.
 - The car carries a crab for each day of the jam, up to three, and never more than are waiting. As
   many of them are red as can be, and the rest are yellow.
-- The driver says one of the remarks for his mood, and a longer wait never puts him in a more
-  hopeful one. He's cruising or freed exactly when the road is empty.
-- The summary's figures are right, letter for letter. The jam that it names is the longest, and the
-  earliest of those, with the label and the arrivals of its first day. The starting backlog is in
-  the first line if it's above 0, and in the jam's if that jam also starts on the first day.
-- The promise's lines give the figures above, letter for letter, and each is left out just when it
-  should be. The days until the last crab crosses are the backlog divided by the pace, rounded up.
+- The driver is in a good mood exactly when the road is empty, and a longer wait never makes him more
+  hopeful. What he says is one of the remarks for his mood.
+
+**The summary**
+- Its figures are right, letter for letter. The jam that it names is the longest, and the earliest of
+  those, with the label and the arrivals of its first day. A starting backlog above 0 is in the first
+  line, and also in the jam's line if that jam starts on the first day.
+- The promise's lines give its figures, letter for letter. `Still on the road` is there exactly when
+  crabs are left, and its days are their number divided by the pace, rounded up. `Longest wait` is
+  there exactly when some crab waits overnight and the pace is above 0.
+
+**What's printed.** These two are proved all the way to the output.
+- The last line gives a pace that leaves the road empty at every dusk, and no smaller pace does.
+- If a line of input is refused, no part of the chart is printed, and the exit code is 1.
 
 ## What's only tested
 - Reading the options and the input: which lines are refused, the line number in the message, and
   the counts and labels that the others give. Also cutting and cleaning labels, and the sample.
 - The layout: the key, the labels and numbers on the left, where things are in a strip, the car's
   roof, the other colors, the color codes, and the width of 80 columns.
+- That a red crab is drawn `>#<` and a yellow one `>o<`, which is what tells them apart without color.
 - That `--within` leaves the rest of the page alone, and which of a color's blocks are marked.
 - That `--backlog 0` prints the same page as no `--backlog`, and that a backlog too large for the
   sample exits with 2.
@@ -185,5 +189,6 @@ count of their own. They also compare the days, and the promise's figures, with 
 each crab by itself.
 
 ## What's checked as it runs
-Apart from the backlog's and the promise's, arithmetic and indexes aren't all proved safe. A slip
-there would stop the program, and the proofs above are about runs that don't stop in that way.
+Working out each day's crossings, the late counts, the longest wait and the pace with no crab late is
+proved never to overflow or crash. Elsewhere, arithmetic and indexes are checked as the program runs.
+A slip there would stop it, and the proofs above are about runs that don't stop in that way.
