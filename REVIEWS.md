@@ -41,3 +41,55 @@ first, and at `--pace 12` unless another is given. All but the last draw a chart
 
 The open question in NOTES.md, on `--within 0` with a backlog, still stands. The line says `none`,
 which is true.
+
+## 2027-01-06, again, at 1513399
+**One bug found,** in a narrow form of input.
+
+### The bug: a thousands comma after a date loses the thousands
+    printf '2027-01-04:1,200\n2027-01-05:1,350\n' | tmp/main --pace 1000
+
+- **The right answer** is to refuse line 1 and exit with 1. NOTES.md says that `1,200` is refused,
+  since it could be one count or two, and `Mon:1,200` and `2027-01-04: 1,200` both are. As meant,
+  these days have 2,550 crabs, leave 550 on the road, and need a pace of 1,350.
+- **The program** exits with 0, and charts 200 crabs on "2027-01-04:1" and 350 on "2027-01-05:1". It
+  says that 550 arrived, that the sedan moved on both days, and that a pace of 350 would do.
+
+`2027-01-04;1,200`, `2027-01-04|1,200` and `Q1:1,200` are each 200 crabs too. A file in these forms
+gets through only if every count is 1,000 or more, since `2027-01-04;900` is refused.
+
+### What was tried
+All of it was on the built program, and left the queue's arithmetic to the review above.
+- About 120 chosen inputs: other countries' numbers, joined files, headings, the output of `wc` and
+  `uniq`, dates out of order, and labels with emoji, escapes and direction marks.
+- 20,000 random lines, against the rule that every number is counted unless its label is closed off.
+- 2,000 random charts with wide and combining letters in their labels. The columns lined up, the
+  width of 80 held where it's promised, no color leaked, and the car had the right number of crabs.
+- Named and non-blocking pipes, input split inside a letter, a slow reader, closed streams, signals,
+  odd file names, a file replaced while it's read, and typing at several kinds of terminal.
+- Three million days take 14 s and under 400 MB. Lines of a million words or marks take under 1 s.
+
+### For the owner to decide
+These are besides the six above, which still stand. Each follows the rules in README.md and NOTES.md,
+and draws a chart with no warning. They're worst first, and at `--pace 12`.
+
+1. **A decimal comma makes the decimals the count.** `Mon<TAB>40,00` and `Tue<TAB>9,00`, as many
+   countries' spreadsheets give them, are 0 crabs, a clear road and a pace of 0. `2027-01-04;40,00`
+   is 0 too, and `Mon<TAB>12,5` is 5. The comma is taken to close a label, though `Mon<TAB>40.00` is
+   refused. Should a comma between two digits close a label on a line that has a tab or a semicolon?
+2. **Joining two files can lose a day.** If the first has no final line break, `cat` makes
+   `Tue 40Wed 9`, which is one day of 9. The 40 is gone, and the road is shown as clear.
+   `2027-01-05,402027-01-06,9` does the same. Only the odd label gives it away.
+3. **A heading that ends in a number is a day.** `January 2027` above the rows, or a header row
+   `Orders<TAB>2027`, adds 2,027 crabs. `Week 1` above a run adds a day of 1. Other headings are
+   refused, and README.md's warning about `Jan 5` doesn't bring these to mind.
+4. **Dates out of order, or given twice, are charted as they come.** An export with the newest day
+   first runs backward: `40 0 0 0`, which clears, ends with 28 on the road. Two rows of 10 for one
+   date get a day's pace each, so that day never jams.
+5. **A pasted row that starts with `#N/A` vanishes with all of its counts.** `#N/A<TAB>40<TAB>9` is a
+   comment, though `7<TAB>#N/A<TAB>9` is refused. This widens the first review's gap 3. A row
+   with a label such as `#1 40` vanishes too.
+6. **A plain space between thousands makes two days.** `950`, `1 200` and `870` on three lines are
+   four days and 2,021 crabs, in place of 3,020. With a no-break space, they're refused.
+7. **The summary may not tell which day it means.** Labels are cut from the right, so it can read
+   `from Wednesday, January …`, or give a `logs/orders-2027-01…` that every day shares. `from Tue`
+   is as unclear in a chart of several weeks.
