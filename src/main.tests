@@ -89,6 +89,14 @@ test "an empty cell doesn't lose a day" with scenarios {
   })
 }
 
+test "a decimal comma doesn't wipe out a count" with scenarios {
+  with_tool(() => {
+    check_refused("Mon\t40,00\nTue\t9,00\n", 1, "`Jan 6: 1200`")
+    check_refused("Sun 7\n2027-01-04;40,00\n", 2, "`Jan 6: 1200`")
+    check_refused("2027-01-04|1,200\n", 1, "`Jan 6: 1200`")
+  })
+}
+
 table InputLine | text: Str    | counts: Int | is_pair: Bool {
   blank         | " "          | 0           | false
   comment       | "# 1,40"     | 0           | false
