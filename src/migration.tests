@@ -293,6 +293,33 @@ test "a number is left uncounted only in a label that's closed off" (words: Word
   }
 }
 
+// The ways in which an export might put a comma in one number, such as 1,200 or 1.200,50.
+fn numbers_with_commas(whole: u32, decimals: u8) -> List<Text> {
+  grouped = (1000 + Int(whole)).with_commas()
+  [
+    grouped,
+    "{grouped}.{decimals}",
+    "{whole},{decimals}",
+    "{whole},{decimals.zero_pad(2)}",
+    "{grouped.replace(",", ".")},{decimals}",
+    "{grouped.replace(",", " ")},{decimals}",
+  ]
+}
+
+test "no piece of a cell's number is taken for a count" (whole: u32, decimals: u8) {
+  for start in ["Mon", "Q1", "Jan 5", "2027-01-04", "09:00", "7", "Mon, 09:00"] {
+    for mark in "\t;|".chars {
+      for gap in ["{mark}", " {mark} ", "{mark}{mark}", "{mark}orders ", "{mark}$"] {
+        for number in numbers_with_commas(whole, decimals) {
+          for rest in ["", "{mark}", "\t9"] {
+            expect counts_in("{start}{gap}{number}{rest}") is none
+          }
+        }
+      }
+    }
+  }
+}
+
 test "a remark after a count is never counted" (count: u16, other: u16) {
   for label in Label.all {
     for remark in [" # ", "# ", " #", " # was ", " orders # ticket: "] {
