@@ -108,6 +108,8 @@ Input that could mean other counts than you gave is refused, with the line's num
 - **A run can't have an empty cell,** as `30,,0` does. That's two commas with only spaces or tabs
   between them, or two tabs with only spaces. Write 0 for a day with no arrivals. One comma at either
   end of a run is skipped, and tabs at either end of a line are blank space.
+- **A comma between two digits can't come after a tab, `;` or `|`,** since it could be part of a
+  number, as in `Mon<TAB>40,00` or `2027-01-04|1,200`. Write `Mon 40` or `2027-01-04: 1200`.
 
 These rules can't catch every slip: `Jan 5` with its count left out is still 5 crabs, and a lone
 `20270104,40` is still two days.

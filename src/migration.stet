@@ -18,6 +18,7 @@ pub table Problem | message: LogLine {
   odd_line_ending | "it has a line break other than LF or CR LF, so save the file with one of those"
   bad_count       | "expected whole numbers from 0 up, as in `8 40 9`, or a label and one count, as in `Mon 40`"
   unclear_comma   | "a comma could join one number or divide two, so write `1200` or `1, 200`"
+  comma_in_cell   | "a comma after a tab, ; or | could be part of a number, so write whole counts with no commas, as in `Jan 6: 1200` or `8 40 9`"
   late_comment    | "a # after a number could start a comment, so put that on a line of its own"
   open_label      | "a number in the label could be a count, so end the label with a colon, as in `Jan 5: 7`, or give each count its own line"
   empty_cell      | "a cell is empty, so write 0 for a day with no arrivals"
@@ -29,6 +30,7 @@ pub table Problem | message: LogLine {
 
 const separators = ascii_set(" \t,")
 const label_edges = ascii_set(" \t,:")
+const cell_dividers = ascii_set("\t;|")
 const digits = ascii_set("0123456789")
 
 pub fn Migration.new(backlog: Count = 0) -> Migration { Migration { backlog, total: backlog } }
@@ -63,6 +65,7 @@ pub fn Migration.add_line(edit self, bytes: [u8]) {
   // unusual space, like a comma, could join one number or divide two.
   looks = as_seen(line)
   if looks.words().any(has_thousands_comma) { fail Problem.unclear_comma }
+  if has_comma_in_cell(looks) { fail Problem.comma_in_cell }
   if has_late_comment(looks) { fail Problem.late_comment }
 
   seen_fields = fields_in(looks)
@@ -154,6 +157,16 @@ fn has_thousands_comma(word: Str) -> Bool {
     left = before[(before.find_in(digits) else before.size)..]
     right = parts[at]
     if left.size <= 3 and right.size == 3 and is_digits(left) and is_digits(right) { return true }
+  }
+
+  false
+}
+
+// Where something else divides a line's cells, a comma between digits could be a decimal comma.
+fn has_comma_in_cell(line: Str) -> Bool {
+  (_, some(cells)) = line.cut_in(cell_dividers) else return false
+  for at in 1..cells.size - 1 {
+    if cells[at] == ',' and cells[at - 1].is_digit() and cells[at + 1].is_digit() { return true }
   }
 
   false

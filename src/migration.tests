@@ -104,6 +104,18 @@ test "a comma is unclear only between one to three digits and three more" {
   expect days_in("1,20") == "day 1=1; day 2=20"
 }
 
+test "a comma is refused after a tab, ; or | only if it has a digit on each side" {
+  expect parse(
+    each("8\t40,9", "Jan\t5,7", "a;1,2: 7", "a|b 1,2", "Mon\t40\u{200b},00")
+  ) fails Problem.comma_in_cell
+  expect days_in("a;b,7\nQ|1, 4\nJan\t5 ,3\n1,2\t9")
+    == "a;b=7; Q|1=4; Jan\t5=3; day 4=1; day 5=2; day 6=9"
+}
+
+test "a tab that indents a line doesn't divide cells, and a comment has none" {
+  expect days_in("#Notes;1,200\n\t9,7,3\t\n\u{feff}\tQ1,4") == "day 1=9; day 2=7; day 3=3; Q1=4"
+}
+
 test "the counts may add up to the largest Int, and no more" {
   expect parse("9223372036854775806 1").total == Int.max_value()
   expect parse("9223372036854775807 1") fails Problem.too_many
@@ -275,17 +287,30 @@ table Divider | text: Str | commas: Int | tabs: Int {
 
 type Words = List<(Divider, Word)> where it.size <= 4
 
+// Whether a comma between two digits comes anywhere after a tab, ; or |.
+fn could_have_decimals(line: Str) -> Bool {
+  shape = line.char_list().map(c => if c.is_digit() { "0" } else { "{c}" }).join("")
+  shape.cut_last_text("0,0") is (before, some(_)) and "\t;|".bytes.any(mark => before.has(mark))
+}
+
 test "a number is left uncounted only in a label that's closed off" (words: Words) {
   label = "Mon" + words.map(((divider, word)) => "{divider.text}{word.text}").join("")
   has_number = words.any(((_, word)) => word.is_number)
   commas = words.sum(((divider, _)) => divider.commas)
   tabs = words.sum(((divider, _)) => divider.tabs)
   for last in Divider.all {
-    for colon in [":", " :"] { expect days_in("{label}{colon}{last.text}7") == "{label}=7" }
+    for colon in [":", " :"] {
+      closed = "{label}{colon}{last.text}7"
+      if could_have_decimals(closed) {
+        expect parse(closed) fails Problem.comma_in_cell
+      } else {
+        expect days_in(closed) == "{label}=7"
+      }
+    }
 
     line = "{label}{last.text}7"
     is_two_columns = (commas == 0 and last.commas == 1) or (tabs == 0 and last.tabs == 1)
-    if has_number and not is_two_columns {
+    if could_have_decimals(line) or (has_number and not is_two_columns) {
       expect counts_in(line) is none
     } else {
       expect days_in(line) == "{label}=7"
