@@ -97,6 +97,18 @@ test "a decimal comma doesn't wipe out a count" with scenarios {
   })
 }
 
+test "an export with the newest day first doesn't run backward" with scenarios {
+  with_tool(() => {
+    check_refused("2027-01-07,0\n2027-01-06,0\n2027-01-05,0\n2027-01-04,40\n", 2, "oldest first")
+  })
+}
+
+test "two rows for one date don't each get a day's pace" with scenarios {
+  with_tool(() => {
+    check_refused("2027-01-04,10\n# the late shift\nextra 3\n2027-01-04: 10\n", 4, "one line")
+  })
+}
+
 table InputLine | text: Str    | counts: Int | is_pair: Bool {
   blank         | " "          | 0           | false
   comment       | "# 1,40"     | 0           | false
