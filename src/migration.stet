@@ -12,6 +12,12 @@ pub type Migration {
   claim @labels.size == @arrivals.size
   // The total fits in an Int, so any queue on the road does too.
   claim @total == @backlog + @arrivals.sum()
+  // No date comes after a later one, or comes twice.
+  claim every at in 0..@labels.size, above in 0..at {
+    if as_date(@labels[at]) is some(date) and as_date(@labels[above]) is some(earlier) {
+      earlier < date
+    }
+  }
 
 pub table Problem | message: LogLine {
   not_utf8        | "it isn't UTF-8"
@@ -85,6 +91,16 @@ pub fn Migration.add_line(edit self, bytes: [u8]) {
 
     @add_day(label.trim_chars(label_edges), count)
   }
+}
+
+// The date that a whole label looks like, such as 2027-01-04, whether or not it's in the calendar.
+// These sort as text.
+fn as_date(label: Str) -> Text? {
+  looks = as_seen(label)
+  date = looks.trim_chars(label_edges)
+  [year, month, day] = date.split('-').list() else return none
+  if year.size != 4 or month.size != 2 or day.size != 2 { return none }
+  if is_digits(year) and is_digits(month) and is_digits(day) { date } else { none }
 }
 
 fn is_line_break(c: Char) -> Bool { c is '\n'..='\r' | '\u{85}' | '\u{2028}' | '\u{2029}' }

@@ -354,6 +354,45 @@ test "a remark after a count is never counted" (count: u16, other: u16) {
   }
 }
 
+// These are in order, oldest first, and some aren't in the calendar.
+const dates: List<Text> = [
+  "0000-00-00", "2026-12-31", "2027-01-04", "2027-01-05", "2027-02-01", "2027-02-30", "9999-99-99",
+]
+
+table DateRow  | before: Str | after: Str {
+  spaced       | ""          | " 5"
+  csv          | ""          | ",5"
+  pasted       | "\t"        | "\t5\t"
+  colon        | ""          | ": 5"
+  second_cell  | ","         | ",5"
+  joined_file  | "\u{feff}"  | ",5"
+  french_colon | ""          | "\u{a0}: 5"
+  zero_width   | ""          | "\u{200b},5"
+}
+
+type DateIndex = Int where 0 <= it < 7
+type Entry = dated(DateIndex, DateRow) | named | counted | skipped
+
+test "rows are read for just as long as their dates go forward" (entries: List<Entry>) {
+  var migration = Migration(), latest = -1
+  for entry in entries {
+    match entry {
+      :dated(index, row) => {
+        line = "{row.before}{dates[index]}{row.after}"
+        if index > latest {
+          migration.add_line(line)
+          latest = index
+        } else {
+          expect migration.add_line(line) fails _
+        }
+      }
+      :named => migration.add_line("Mon 5")
+      :counted => migration.add_line("8 40 9")
+      :skipped => migration.add_line("# 2027-01-04,5")
+    }
+  }
+}
+
 test "no line causes a panic" (line: Text) {
   _ = parse(line) catch _ { return }
 }
