@@ -27,6 +27,7 @@
     counted.
 13. `--backlog 0` gives the same chart as no `--backlog`, and that chart says nothing of crabs that
     were waiting.
+14. A chart never shows dates of the form `2027-01-04` out of order, or one of them twice.
 
 ## Other rules
 - Counts and the pace are whole numbers from 0 up. The road starts with the backlog, or else empty,
@@ -61,6 +62,8 @@
 - Tabs at either end of a line are blank space, like an indent. So `30<TAB>0<TAB><TAB>` is two days,
   though `30,0,,` is refused, and `<TAB>Week 1<TAB>40` counts as having only one tab.
 - `1,200` is refused, since it could be one count or two. So is `90,120`, but not `90, 120`.
+- A date needn't be in the calendar, and is compared with the last date above it, whatever lies
+  between them. Other labels may repeat, in any order.
 - Lines end with LF or CR LF. Any other line break inside one is refused, even in a comment.
 - Unusual spaces and invisible characters, such as a byte-order mark, are skipped at either end of a
   line, and allowed in a label or a comment. Anywhere else they're refused.

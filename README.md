@@ -110,6 +110,8 @@ Input that could mean other counts than you gave is refused, with the line's num
   end of a run is skipped, and tabs at either end of a line are blank space.
 - **A comma between two digits can't come after a tab, `;` or `|`,** since it could be part of a
   number, as in `Mon<TAB>40,00` or `2027-01-04|1,200`. Write `Mon 40` or `2027-01-04: 1200`.
+- **A label that's a date, in the form `2027-01-04`, has to be later than the last one above it.**
+  List the days oldest first, with each date's total on one line.
 
 These rules can't catch every slip: `Jan 5` with its count left out is still 5 crabs, and a lone
 `20270104,40` is still two days.

@@ -74,13 +74,18 @@ test "on the page, the car moves exactly when the road is empty" (counts: List<F
   }
 }
 
+// A line for each count, from 2027-01-01 on. A date needn't be in the calendar.
+fn dated(counts: [Int]) -> Text {
+  List.filled_by(counts.size, at => "2027-01-{(at + 1).zero_pad(2)} {counts[at]}\n").join("")
+}
+
 test "a chart that's labeled by date fits in 80 columns" {
-  rows = chart_of("2027-01-04 9\n".repeat(8) + "2027-01-12 250\n".repeat(30), 10)
+  rows = chart_of(dated(List.filled(8, 9) + List.filled(30, 250)), 10)
   expect rows.all(row => unicode.display_width(row) <= 80)
 }
 
 test "it fits at each of the car's stops" {
-  input = "2027-01-04 9\n".repeat(each(6, 7, 8)) + "2027-01-12 30\n".repeat(40)
+  input = dated(List.filled(each(6, 7, 8), 9) + List.filled(40, 30))
   expect chart_of(input, 10).all(row => unicode.display_width(row) <= 80)
 }
 

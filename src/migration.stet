@@ -29,6 +29,7 @@ pub table Problem | message: LogLine {
   open_label      | "a number in the label could be a count, so end the label with a colon, as in `Jan 5: 7`, or give each count its own line"
   empty_cell      | "a cell is empty, so write 0 for a day with no arrivals"
   two_columns     | "every line has two numbers, so write `1: 40` if the first is a label, or else one count to a line"
+  date_not_later  | "its date isn't later than the last one above it, so list the days oldest first, with each date's total on one line"
   unseen_in_count | "a count touches an invisible character or an unusual space, so retype it"
   too_many        | "the counts add up to more than 9,223,372,036,854,775,807"
   too_many_in_all | "--backlog and the counts add up to more than 9,223,372,036,854,775,807"
@@ -43,11 +44,16 @@ pub fn Migration.new(backlog: Count = 0) -> Migration { Migration { backlog, tot
 
 // Adds the next day. One that has no label is named by its number.
 pub fn Migration.add_day(edit self, label: Str, arrived: Count) {
-  claim fails == (old @total + arrived > Int.max_value())
+  claim fails == (old @total + arrived > Int.max_value() or goes_back(old @labels, label))
   claim if succeeds { @arrivals == old @arrivals + [arrived] }
 
   if arrived > Int.max_value() - @total {
     fail if @backlog > 0 { Problem.too_many_in_all } else { Problem.too_many }
+  }
+
+  // The search stops at the last date, so it passes over each other label only once in all.
+  if as_date(label) is some(date) and last_date(@labels) is some(latest) and date <= latest {
+    fail Problem.date_not_later
   }
 
   @labels.push(if label.is_empty() { "day {@labels.size + 1}" } else { label })
@@ -96,11 +102,23 @@ pub fn Migration.add_line(edit self, bytes: [u8]) {
 // The date that a whole label looks like, such as 2027-01-04, whether or not it's in the calendar.
 // These sort as text.
 fn as_date(label: Str) -> Text? {
+  if not label.has('-') { return none }  // Most labels are spared the copy below.
+
   looks = as_seen(label)
   date = looks.trim_chars(label_edges)
   [year, month, day] = date.split('-').list() else return none
   if year.size != 4 or month.size != 2 or day.size != 2 { return none }
   if is_digits(year) and is_digits(month) and is_digits(day) { date } else { none }
+}
+
+fn last_date(labels: [Text]) -> Text? {
+  as_date(try labels.last_where(label => as_date(label) is not none))
+}
+
+// Whether a label is a date, and any of those above it is the same date or a later one.
+spec fn goes_back(above: [Text], label: Str) -> Bool {
+  as_date(label) is some(date)
+    and any other in above { as_date(other) is some(was) and date <= was }
 }
 
 fn is_line_break(c: Char) -> Bool { c is '\n'..='\r' | '\u{85}' | '\u{2028}' | '\u{2029}' }

@@ -159,7 +159,7 @@ type Line = blank | comment(u32) | run(List<u32>, Gap) | labeled(Label, Gap, u32
 
 test "any mix of lines reads back, with each label on its own day" (lines: List<Line>) {
   var text = "", expected = List<Text>()
-  for line in lines {
+  for at, line in lines {
     match line {
       :blank => text.add(" \t")
       :comment(count) => text.add("# Mon {count}")
@@ -169,8 +169,9 @@ test "any mix of lines reads back, with each label on its own day" (lines: List<
       }
       :labeled(label, gap, count) => {
         closing = if label is :two_words and gap is :space { ":" } else { "" }
-        text.add("{label.written}{closing}{gap.text}{count}")
-        expected.push("{label.shown}={count}")
+        year = (2027 + at).zero_pad(4)  // Dates have to go forward.
+        text.add("{label.written.replace("2027", year)}{closing}{gap.text}{count}")
+        expected.push("{label.shown.replace("2027", year)}={count}")
       }
     }
 
@@ -383,7 +384,7 @@ test "rows are read for just as long as their dates go forward" (entries: List<E
           migration.add_line(line)
           latest = index
         } else {
-          expect migration.add_line(line) fails _
+          expect migration.add_line(line) fails Problem.date_not_later
         }
       }
       :named => migration.add_line("Mon 5")
@@ -391,6 +392,28 @@ test "rows are read for just as long as their dates go forward" (entries: List<E
       :skipped => migration.add_line("# 2027-01-04,5")
     }
   }
+}
+
+test "a label that isn't wholly such a date may repeat, and doesn't hold a date back" {
+  label = each(
+    "Mon",
+    "2027-1-04",
+    "2027-01-4",
+    "927-01-04",
+    "20270-01-04",
+    "2027-01-045",
+    "2027-01-04-05",
+    "2027-01-0x",
+    "2027/01/04",
+    "Mon 2027-01-04",
+    "2027-01-04 09:30",
+  )
+  expect days_in("{label}: 1\n{label}: 2\n2026-12-31: 3\n{label}: 4")
+    == "{label}=1; {label}=2; 2026-12-31=3; {label}=4"
+}
+
+test "a date that's skipped is no day" {
+  expect days_in("2026-12-31,8\n2027-01-04,40") == "2026-12-31=8; 2027-01-04=40"
 }
 
 test "no line causes a panic" (line: Text) {
