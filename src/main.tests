@@ -109,6 +109,13 @@ test "two rows for one date don't each get a day's pace" with scenarios {
   })
 }
 
+test "the thousands don't go missing after a colon" with scenarios {
+  with_tool(() => {
+    check_refused("2027-01-04:1,200\n2027-01-05:1,350\n", 1, "`Q1: 1200`")
+    check_refused(each("Q1:1,200\n", "Mon:40,00\n"), 1, "`Q1: 1200`")
+  })
+}
+
 table InputLine | text: Str    | counts: Int | is_pair: Bool {
   blank         | " "          | 0           | false
   comment       | "# 1,40"     | 0           | false
