@@ -346,6 +346,36 @@ test "no piece of a cell's number is taken for a count" (whole: u32, decimals: u
   }
 }
 
+test "no piece of a number after a colon is taken for a count" (whole: u32, decimals: u8) {
+  // A label of one or two digits isn't among these, since `5:40,00` is a time of day and a count.
+  for label in ["Mon", "Q1", "SAT", "2027", "2027-01-04", "Jan-05", "orders.csv:Mon", "09:30 Q1"] {
+    for gap in [":", ": ", " :", " : ", "::"] {
+      // With a space between its thousands, the comma is in another word than the colon.
+      for number in numbers_with_commas(whole, decimals).filter(number => not number.has(' ')) {
+        expect counts_in("{label}{gap}{number}") is none
+      }
+    }
+  }
+}
+
+type Hour = Int where 0 <= it <= 23
+type Minute = Int where 0 <= it <= 59
+
+test "a time of day and its count are read, with a comma between them" (
+  hour: Hour,
+  minute: Minute,
+  count: u32,
+) {
+  for start in ["", "Mon ", "T", "2027-01-04 ", "2027-01-04T"] {
+    for hours in ["{hour}", hour.zero_pad(2)] {
+      for rest in ["", ":00", ":00Z", ":00+01:00"] {
+        label = "{start}{hours}:{minute.zero_pad(2)}{rest}"
+        expect days_in("{label},{count}") == "{label}={count}"
+      }
+    }
+  }
+}
+
 test "a remark after a count is never counted" (count: u16, other: u16) {
   for label in Label.all {
     for remark in [" # ", "# ", " #", " # was ", " orders # ticket: "] {
