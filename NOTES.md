@@ -62,6 +62,9 @@
 - Tabs at either end of a line are blank space, like an indent. So `30<TAB>0<TAB><TAB>` is two days,
   though `30,0,,` is refused, and `<TAB>Week 1<TAB>40` counts as having only one tab.
 - `1,200` is refused, since it could be one count or two. So is `90,120`, but not `90, 120`.
+- A time of day is one or two digits, a colon and exactly two digits, at a word's start or just after
+  a `T`. Only blank space ends a word. So `5:40,00` is 0 crabs at 5:40, and `5:400,00` and
+  `2027-01-04,09:30,120` are refused.
 - A date needn't be in the calendar, and is compared with the last date above it, whatever lies
   between them. Other labels may repeat, in any order.
 - Lines end with LF or CR LF. Any other line break inside one is refused, even in a comment.

@@ -110,6 +110,9 @@ Input that could mean other counts than you gave is refused, with the line's num
   end of a run is skipped, and tabs at either end of a line are blank space.
 - **A comma between two digits can't come after a tab, `;` or `|`,** since it could be part of a
   number, as in `Mon<TAB>40,00` or `2027-01-04|1,200`. Write `Mon 40` or `2027-01-04: 1200`.
+- **Nor can it come in the digits just after a colon,** as in `Q1:1,200` or `Mon:40,00`. Write
+  `Q1: 1200`. A word with a time of day, such as `09:30,120` or `2027-01-04T09:30:00+01:00,120`, is
+  still read.
 - **A label that's a date, in the form `2027-01-04`, has to be later than the last one above it.**
   List the days oldest first, with each date's total on one line.
 

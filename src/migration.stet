@@ -25,6 +25,7 @@ pub table Problem | message: LogLine {
   bad_count       | "expected whole numbers from 0 up, as in `8 40 9`, or a label and one count, as in `Mon 40`"
   unclear_comma   | "a comma could join one number or divide two, so write `1200` or `1, 200`"
   comma_in_cell   | "a comma after a tab, ; or | could be part of a number, so write whole counts with no commas, as in `Jan 6: 1200` or `8 40 9`"
+  colon_and_comma | "a comma after a colon could be part of a number, so write a whole count with no comma, as in `Q1: 1200`"
   late_comment    | "a # after a number could start a comment, so put that on a line of its own"
   open_label      | "a number in the label could be a count, so end the label with a colon, as in `Jan 5: 7`, or give each count its own line"
   empty_cell      | "a cell is empty, so write 0 for a day with no arrivals"
@@ -78,6 +79,7 @@ pub fn Migration.add_line(edit self, bytes: [u8]) {
   looks = as_seen(line)
   if looks.words().any(has_thousands_comma) { fail Problem.unclear_comma }
   if has_comma_in_cell(looks) { fail Problem.comma_in_cell }
+  if looks.words().any(has_comma_after_colon) { fail Problem.colon_and_comma }
   if has_late_comment(looks) { fail Problem.late_comment }
 
   seen_fields = fields_in(looks)
@@ -205,6 +207,23 @@ fn has_comma_in_cell(line: Str) -> Bool {
 
   false
 }
+
+// Whether a word is like Q1:1,200 or Mon:40,00. One with a time of day, as in 09:30,120, isn't.
+fn has_comma_after_colon(word: Str) -> Bool {
+  (_, some(rest)) = word.cut(':') else return false
+  rest.split(':').any(starts_with_comma_number) and not word.split('T').any(starts_with_time)
+}
+
+fn starts_with_comma_number(text: Str) -> Bool {
+  text.cut(',') is (left, some(right)) and is_digits(left) and leading_digits(right) > 0
+}
+
+fn starts_with_time(text: Str) -> Bool {
+  (hours, some(rest)) = text.cut(':') else return false
+  is_digits(hours) and hours.size <= 2 and leading_digits(rest) == 2
+}
+
+fn leading_digits(text: Str) -> Int { text.bytes.skip(0, digits) }
 
 fn is_digits(text: Str) -> Bool {
   not text.is_empty() and text.bytes.all(byte => byte.is_digit())

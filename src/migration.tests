@@ -116,6 +116,29 @@ test "a tab that indents a line doesn't divide cells, and a comment has none" {
   expect days_in("#Notes;1,200\n\t9,7,3\t\n\u{feff}\tQ1,4") == "day 1=9; day 2=7; day 3=3; Q1=4"
 }
 
+test "a comma is refused after a colon only if there are just digits between them" {
+  expect parse(
+    each("a:b:1,2", "a:1,2:b 7", "Jan-5:40,00", "Q1:\u{200b}1,200")
+  ) fails Problem.colon_and_comma
+  expect days_in("orders.csv:2027-01-04,40\na:Q1,4\na:1, 5\na:,6\na:1,b 7")
+    == "orders.csv:2027-01-04=40; a:Q1=4; a:1=5; a=6; a:1,b=7"
+}
+
+test "a time of day is one or two digits and two more, at a word's start or after a T" {
+  line = each(
+    "109:30,12",
+    "9:3,12",
+    "9:300,12",
+    ":30,12",
+    "Q9:30,12",
+    "2027-01-04t09:30,12",
+    "2027-01-04,09:30,12",
+    "09:30 Q1:30,12",
+  )
+  expect parse(line) fails Problem.colon_and_comma
+  expect days_in("99:99,12\nTueT9:30,12\n09:30:1,2") == "99:99=12; TueT9:30=12; 09:30:1=2"
+}
+
 test "the counts may add up to the largest Int, and no more" {
   expect parse("9223372036854775806 1").total == Int.max_value()
   expect parse("9223372036854775807 1") fails Problem.too_many
@@ -294,6 +317,13 @@ fn could_have_decimals(line: Str) -> Bool {
   shape.cut_last_text("0,0") is (before, some(_)) and "\t;|".bytes.any(mark => before.has(mark))
 }
 
+// Whether a time that doesn't start a word is followed by a comma and a digit, as in `Mon,09:00,7`.
+fn could_split_after_colon(line: Str) -> Bool {
+  line.words().any(word => {
+    not word.starts_with("09:00") and "0123456789".chars.any(digit => word.contains(":00,{digit}"))
+  })
+}
+
 test "a number is left uncounted only in a label that's closed off" (words: Words) {
   label = "Mon" + words.map(((divider, word)) => "{divider.text}{word.text}").join("")
   has_number = words.any(((_, word)) => word.is_number)
@@ -304,6 +334,8 @@ test "a number is left uncounted only in a label that's closed off" (words: Word
       closed = "{label}{colon}{last.text}7"
       if could_have_decimals(closed) {
         expect parse(closed) fails Problem.comma_in_cell
+      } else if could_split_after_colon(closed) {
+        expect parse(closed) fails Problem.colon_and_comma
       } else {
         expect days_in(closed) == "{label}=7"
       }
@@ -311,7 +343,8 @@ test "a number is left uncounted only in a label that's closed off" (words: Word
 
     line = "{label}{last.text}7"
     is_two_columns = (commas == 0 and last.commas == 1) or (tabs == 0 and last.tabs == 1)
-    if could_have_decimals(line) or (has_number and not is_two_columns) {
+    has_unclear_comma = could_have_decimals(line) or could_split_after_colon(line)
+    if has_unclear_comma or (has_number and not is_two_columns) {
       expect counts_in(line) is none
     } else {
       expect days_in(line) == "{label}=7"
@@ -350,8 +383,9 @@ test "no piece of a number after a colon is taken for a count" (whole: u32, deci
   // A label of one or two digits isn't among these, since `5:40,00` is a time of day and a count.
   for label in ["Mon", "Q1", "SAT", "2027", "2027-01-04", "Jan-05", "orders.csv:Mon", "09:30 Q1"] {
     for gap in [":", ": ", " :", " : ", "::"] {
-      // With a space between its thousands, the comma is in another word than the colon.
-      for number in numbers_with_commas(whole, decimals).filter(number => not number.has(' ')) {
+      for number in numbers_with_commas(whole, decimals) {
+        // The rule doesn't reach a comma that follows a dot or a space, as in `Mon:1.200,50`.
+        if not is_digits(number.cut(',').0) { continue }
         expect counts_in("{label}{gap}{number}") is none
       }
     }
