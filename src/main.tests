@@ -116,6 +116,13 @@ test "the thousands don't go missing after a colon" with scenarios {
   })
 }
 
+test "a spreadsheet's error doesn't vanish" with scenarios {
+  with_tool(() => {
+    check_refused("20\n#N/A\n20\n", 2, "write the count")
+    check_refused("#N/A\t40\t9\n", 1, "write the count")
+  })
+}
+
 table InputLine | text: Str    | counts: Int | is_pair: Bool {
   blank         | " "          | 0           | false
   comment       | "# 1,40"     | 0           | false
