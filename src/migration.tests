@@ -286,6 +286,34 @@ test "each cell between a row's first and last counts is a day, or the row is re
   }
 }
 
+table SheetError | text: Str {
+  no_value       | "#N/A"
+  by_zero        | "#DIV/0!"
+  wrong_type     | "#VALUE!"
+  lost_cell      | "#REF!"
+  unknown_name   | "#NAME?"
+  bad_number     | "#NUM!"
+  no_overlap     | "#NULL!"
+}
+
+type SheetCell = count(u16) | error(SheetError)
+type Sheet = List<SheetCell> where it.size <= 5
+
+test "each cell that's pasted from a spreadsheet is a day, or the input is refused" (sheet: Sheet) {
+  has_error = sheet.any(cell => cell is :error(_))
+  cells = sheet.map(cell => match cell {
+    :count(count) => "{count}"
+    :error(error) => "{error.text}"
+  })
+
+  for indent in ["", " ", "\t", "\u{a0}", "\u{feff}"] {
+    for divider in ["\n{indent}", "\t", ", "] {
+      counts = counts_in(indent + cells.join(divider))
+      if has_error { expect counts is none } else { expect counts?.size == sheet.size }
+    }
+  }
+}
+
 table Word   | text: Str    | is_number: Bool {
   name       | "Tue"        | false
   quarter    | "Q1"         | false
