@@ -95,8 +95,8 @@ there's no such pace, and the line says `none`.
 
 ## Input and output
 The counts come from standard input, or from a file that you name. A line has either a run of counts
-(`8 40 9`) or one day's label and count (`Mon 40` or `2027-01-04,40`). Blank lines and lines that
-start with `#` are skipped.
+(`8 40 9`) or one day's label and count (`Mon 40` or `2027-01-04,40`). Blank lines and comments,
+which start with `#`, are skipped.
 
 Input that could mean other counts than you gave is refused, with the line's number and no chart:
 - **A label with a number in it has to be closed off from its count,** by a colon, or by the line's
@@ -115,6 +115,8 @@ Input that could mean other counts than you gave is refused, with the line's num
   still read.
 - **A label that's a date, in the form `2027-01-04`, has to be later than the last one above it.**
   List the days oldest first, with each date's total on one line.
+- **A line can't start with a spreadsheet's error:** `#N/A`, `#DIV/0!`, `#VALUE!`, `#REF!`, `#NAME?`,
+  `#NUM!` or `#NULL!`, in capitals. Write the count or the label that belongs there.
 
 These rules can't catch every slip: `Jan 5` with its count left out is still 5 crabs, and a lone
 `20270104,40` is still two days.

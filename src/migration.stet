@@ -29,6 +29,7 @@ pub table Problem | message: LogLine {
   late_comment    | "a # after a number could start a comment, so put that on a line of its own"
   open_label      | "a number in the label could be a count, so end the label with a colon, as in `Jan 5: 7`, or give each count its own line"
   empty_cell      | "a cell is empty, so write 0 for a day with no arrivals"
+  sheet_error     | "it starts with a spreadsheet's error, so write the count or the label that belongs there"
   two_columns     | "every line has two numbers, so write `1: 40` if the first is a label, or else one count to a line"
   date_not_later  | "its date isn't later than the last one above it, so list the days oldest first, with each date's total on one line"
   unseen_in_count | "a count touches an invisible character or an unusual space, so retype it"
@@ -40,6 +41,10 @@ const separators = ascii_set(" \t,")
 const label_edges = ascii_set(" \t,:")
 const cell_dividers = ascii_set("\t;|")
 const digits = ascii_set("0123456789")
+
+const sheet_errors: List<Text> = [
+  "#N/A", "#DIV/0!", "#VALUE!", "#REF!", "#NAME?", "#NUM!", "#NULL!",
+]
 
 pub fn Migration.new(backlog: Count = 0) -> Migration { Migration { backlog, total: backlog } }
 
@@ -72,11 +77,13 @@ pub fn Migration.add_line(edit self, bytes: [u8]) {
 
   line = unicode.trim_where(bytes.utf8() else fail Problem.not_utf8, is_unseen)
   if line.chars.any(is_line_break) { fail Problem.odd_line_ending }
-  if line.is_empty() or line.starts_with("#") { return }
 
   // A line's looks decide what kind it is. Its counts are still read as they were written, since an
   // unusual space, like a comma, could join one number or divide two.
   looks = as_seen(line)
+  if sheet_errors.any(error => looks.starts_with(error)) { fail Problem.sheet_error }
+  if line.is_empty() or line.starts_with("#") { return }
+
   if looks.words().any(has_thousands_comma) { fail Problem.unclear_comma }
   if has_comma_in_cell(looks) { fail Problem.comma_in_cell }
   if looks.words().any(has_comma_after_colon) { fail Problem.colon_and_comma }

@@ -24,6 +24,12 @@ test "a label is whatever comes before the count" {
 
 test "blank lines and comments aren't days" { expect days_in("# date,orders\n\n \n4") == "day 1=4" }
 
+test "a line that starts with a spreadsheet's error isn't a comment, but any other # line is" {
+  expect parse(each("#N/A means none", "#REF!x", "#\u{200b}N/A")) fails Problem.sheet_error
+  comment = each("#n/a", "# N/A", "##N/A", "# #N/A", "#N/", "#REF", "#NAME!", "#SPILL!", "#1 40")
+  expect days_in("{comment}\n4") == "day 1=4"
+}
+
 test "what isn't a count is refused" {
   line = each("Mon", "Mon -3", "Mon 2.5", "Mon,", "Mon 3,", "3 -4 5", "-3 4", "2.5 4", "3 x 5", ",")
   expect parse(line) fails Problem.bad_count
