@@ -470,6 +470,46 @@ test "a line of two counts is two days, alone or among lines of another length" 
   })
 }
 
+const timed_chart = """
+  CRABS ON THE ROAD
+  >o< came today   >#< waited overnight   Each is up to 12 crabs.
+
+  +in -out    forest        | road                | sea
+  2026-12-31        ^^^  >o<|                     |>o< ~~ ~    - ___/[][]\\______
+  +8 -8       ^^^   ^   ^   |          :          |   ~   ~~   = [=(O)=====(O)=>
+  clear       ^   ^         |                     |      ~   "Havana by lunch!"
+  2027-01-04          >o<>o<|                     |>o<>o<        - ___/[][]\\______
+  +40 -40        ^^^   ^ >o<|          :          |>o< ~         = [=(O)=====(O)=>
+  clear      ^   ^   ^   >o<|                     |>o< ~~ ~  "Listen to her purr."
+  09:30        ^>o<>o<>o<>o<|                  >o<|>o<>o<>o<       ___/[][]\\>o<___
+  +120 -100        >o<>o<>o<|          :       >o<|>o<>o<>o<       [=(O)=====(O)=>
+  20 left     ^^^  >o<>o<>o<|                     |>o<>o<>o< "Five minutes, tops."
+  09:30       ^ >o<>o<>o<>o<|                  >o<|>o<>o<>o<       ___/[][]\\>o<>o<
+  +110 -100        >o<>o<>o<|          :       >o<|>o<>o<>o<       [=(O)=====(O)=>
+  30 left        ^^>o<>o<>o<|                  >o<|>o<>o<>o< "The horn is no use."
+  day 5      ^   ^   ^   >o<|                     |>o<>o<~   - ___/[][]\\______
+  +9 -39       ^          ^^|          :          |>o<       = [=(O)=====(O)=>
+  clear             ^^^   ^ |                     |>o< ~     "She starts!"
+  day 6       ^^^   ^   ^>o<|                     |>o< ~~ ~    - ___/[][]\\______
+  +7 -7       ^   ^         |          :          |   ~   ~~   = [=(O)=====(O)=>
+  clear                ^^^  |                     |      ~   "What a coast."
+  day 7          ^^^   ^ >o<|                     |>o<           - ___/[][]\\______
+  +3 -3      ^   ^   ^      |          :          | ~~ ~         = [=(O)=====(O)=>
+  clear        ^          ^^|                     |~   ~~ ~  "Not bad for a '55."
+
+  297 crabs arrived: 297 in the sea, 0 on the road.
+  At 100 a day, the sedan moved on 5 of 7 days.
+  Longest jam: 2 days, from 09:30, when 120 crabs arrived.
+  Smallest daily pace that would have kept him moving: 120
+  """
+
+test "skipped dates, repeated times, indented runs and comments are charted" with scenarios {
+  with_tool(() => {
+    input = "#Notes;1,200\n2026-12-31,8\n2027-01-04\t40\n09:30,120\n09:30,110\n\t9,7,3\n"
+    expect run_command("--pace 100", input: input) == CommandResult { stdout: "{timed_chart}\n" }
+  })
+}
+
 const late_chart = """
   CRABS ON THE ROAD
   >o< came today   >#< waited overnight   >!< late   Each is up to 2 crabs.
@@ -978,5 +1018,33 @@ test "a backlog of 0 is never mentioned" with scenarios {
   with_tool(() => {
     run = run_command("--pace 6 --backlog 0", input: "Mon 9\nTue 2\n")
     expect run == CommandResult { stdout: "{no_backlog_chart}\n" }
+  })
+}
+
+const already_late_chart = """
+  CRABS ON THE ROAD
+  >o< came today   >#< waited overnight   >!< late   Each is 1 crab.
+
+  +in -out  forest        | road                | sea
+  Mon             ^^>o<>o<|                  >!<|>o<>o< ~    ___/[][]\\>o<___
+  +5 -6     ^^^   ^ >o<>o<|          :       >!<|>o<>o< ~~   [=(O)=====(O)=>
+  2/2 late  ^   ^      >o<|                     |>o<>o<~   "Five minutes, tops."
+  Tue                ^^>o<|                     |>o<>o<      - ___/[][]\\______
+  +2 -4        ^^^   ^ >o<|          :          |>o< ~       = [=(O)=====(O)=>
+  clear    ^   ^   ^      |                     |>o< ~~ ~  "She starts!"
+
+  3 crabs were waiting and 7 arrived: 10 in the sea, 0 on the road.
+  At 6 a day, the sedan moved on 1 of 2 days.
+  Longest jam: 1 day, from Mon, when 3 crabs were waiting and 5 arrived.
+  Within 0 days: 5 crossed on time (50%) and 5 crossed late.
+  Longest wait: 1 day, for crabs from before Mon.
+  Smallest daily pace with no crab late: none, since the backlog is already late.
+  Smallest daily pace that would have kept him moving: 8
+  """
+
+test "within 0 days, no pace saves a backlog" with scenarios {
+  with_tool(() => {
+    expect run_command("--pace 6 --backlog 3 --within 0", input: "Mon 5\nTue 2\n")
+      == CommandResult { stdout: "{already_late_chart}\n" }
   })
 }

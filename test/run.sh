@@ -54,6 +54,17 @@ expect_line 'Longest wait: 9,223,372,036,853,775,807 days, for crabs from before
 expect_line "$promise_line 4,611,686,018,426,887,904"
 expect_line "$pace_line 9,223,372,036,853,775,808"
 
+# A date is checked against the last one above it, however far back that is.
+awk 'BEGIN {
+  for (day = 0; day < 500000; day++) printf "%04d-%02d-01,1\n", day / 100, day % 100
+  for (day = 0; day < 500000; day++) print "late-shift,1"
+  print "4999-99-01,1"
+}' > million
+code=0
+"$PROGRAM" --pace 1 million > out 2> err || code=$?
+test "$code" = 1
+grep -q '^crabs: line 1000001: its date' err
+
 # A bad line stops it before anything is drawn.
 code=0
 printf 'Mon 4\nTue lots\n' | "$PROGRAM" --pace 3 > out 2> err || code=$?
