@@ -1,10 +1,8 @@
 # Notes
 
 ## Open questions about the spec
-- What should the promise's pace be with `--within 0` and a backlog above 0? The backlog has already
-  waited a day, so it's late at every pace, and any figure would break rule 9. The ticket changes only
-  three phrases, and this line isn't among them. For now it reads `Smallest daily pace with no crab
-  late: none, since the backlog is already late.`
+- Should `Mon:1.200,50` and `Mon:1 200,50` be refused? A comma after a colon is refused only if just
+  digits lie between them, and other input has to be charted as it was. So each is 50 crabs for now.
 
 ## Rules that must always hold
 1. Every crab that has arrived is either on the road or in the sea.
@@ -18,7 +16,8 @@
 8. When a chart is drawn, every field that's a number was counted, unless it's in a comment or in a
    label that I closed off.
 9. With `--within N`, no crab is late at the pace that's given for that promise, and at any smaller
-   one some crab is late or never crosses.
+   one some crab is late or never crosses. With `--within 0` and a backlog there's no such pace, and
+   the line reads `none, since the backlog is already late.`
 10. The `Within` and `Still on the road` lines count every crab exactly once, and even one late crab
     on the road shows in the picture.
 11. `--within` changes none of the crossings, the car or the other summary lines. Without it, a chart
@@ -28,6 +27,8 @@
 13. `--backlog 0` gives the same chart as no `--backlog`, and that chart says nothing of crabs that
     were waiting.
 14. A chart never shows dates of the form `2027-01-04` out of order, or one of them twice.
+15. A line is never charted or skipped if it starts with a spreadsheet's error, or if, outside a
+    comment, it has a comma between digits that README.md rules out after a tab, `;`, `|` or colon.
 
 ## Other rules
 - Counts and the pace are whole numbers from 0 up. The road starts with the backlog, or else empty,
@@ -69,7 +70,8 @@
   between them. Other labels may repeat, in any order.
 - Lines end with LF or CR LF. Any other line break inside one is refused, even in a comment.
 - Unusual spaces and invisible characters, such as a byte-order mark, are skipped at either end of a
-  line, and allowed in a label or a comment. Anywhere else they're refused.
+  line, and allowed in a label or a comment. Anywhere else they're refused. A line is judged by how
+  it looks, so they can't hide a date, a comma between digits or a spreadsheet's error.
 - Labels are cut to 20 columns, and their control characters are replaced. The chart fits in 80
   columns while the labels and numbers on the left fit in 10. That leaves out the summary, whose
   sentences each stay on one line, however long.
@@ -98,6 +100,6 @@
   - `Longest wait` covers crabs that cross after the chart ends too. It names their day of arrival,
     the earliest on a tie, and is left out if no crab waits overnight or the pace is 0.
   - The smallest pace with no crab late covers them too. It doesn't depend on the pace that I gave,
-    and is 0 only if no crabs came and none were waiting. It's `none` for `--within 0` with a backlog.
+    and is 0 only if no crabs came and none were waiting.
 - The sample is the same each time, unless you give another seed. It always has one bad Monday, which
   at the sample's own pace still blocks the road on Thursday.

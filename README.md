@@ -100,9 +100,9 @@ which start with `#`, are skipped.
 
 Input that could mean other counts than you gave is refused, with the line's number and no chart:
 - **A label with a number in it has to be closed off from its count,** by a colon, or by the line's
-  only comma or only tab. So write `Jan 5: 7` or `Jan 5,7`. `Jan 5 7`, `Mon 3 Tue 40` and
-  `2027-01-04,40,12` are refused. Digits inside a longer field, as in `Q1 7` or `2027-01-04 40`, need
-  no closing. A label that starts with a number needs the colon, as in `5 Jan: 7`.
+  only comma or only tab. So write `Jan 5: 7`. `Jan 5 7`, `Mon 3 Tue 40` and `2027-01-04,40,12` are
+  refused. Digits inside a longer field, as in `Q1 7` or `2027-01-04 40`, need no closing. A label
+  that starts with a number needs the colon, as in `5 Jan: 7`.
 - **Two or more lines of counts can't all be runs of exactly two,** since rows such as `1,40` and
   `2,9` could be row numbers and counts. Write `1: 40` for a label, or else one count to a line.
 - **A run can't have an empty cell,** as `30,,0` does. That's two commas with only spaces or tabs
@@ -118,8 +118,17 @@ Input that could mean other counts than you gave is refused, with the line's num
 - **A line can't start with a spreadsheet's error:** `#N/A`, `#DIV/0!`, `#VALUE!`, `#REF!`, `#NAME?`,
   `#NUM!` or `#NULL!`, in capitals. Write the count or the label that belongs there.
 
-These rules can't catch every slip: `Jan 5` with its count left out is still 5 crabs, and a lone
-`20270104,40` is still two days.
+These rules have limits:
+- **Dates are only labels,** and only the form `2027-01-04` is checked for order, so sort any others
+  oldest first yourself. A blank line or a skipped date spends no pace, so write 0 for a day on which
+  you worked and nothing arrived.
+- **Whatever looks like a label and a count is a day:** `January 2027`, `Total 9`, `Jan 6<TAB>`,
+  `Mon 40,00`, or `Tue 40Wed 9` from joined files. Put `#` before headings and totals, give every day
+  a whole count with no decimals, and end each file with a line break before you join them.
+- **Bare numbers are days,** so `1 200` is two, and so is a lone `20270104,40`. Write `1200`. Row
+  numbers are caught only when every row has exactly two numbers, so leave them out, or write `1: 40`.
+- **`Jan 6,120` is refused,** since it could hold the number `6,120`. Write `Jan 6: 120`, which works
+  for any count.
 
 Color is on for a terminal, unless `NO_COLOR` is set, and `--color on` or `--color off` overrides
 that. It exits with 1 for bad counts, with 2 for a wrong option or a file that it can't read, and
@@ -142,6 +151,11 @@ on the page is only tested.
   the road.
 - No chart is drawn if the starting backlog and the counts add up to more than the largest 64-bit
   integer. That you get a message for this, and not a crash, is only tested.
+
+**The dates**
+- Of the days that are read, each one whose label is a date is later than every date above it. A day
+  is turned down for its date only if it would break that. Telling which labels are dates, and
+  printing each label beside its day, are only tested.
 
 **The promise.** These suppose that crabs cross in order of arrival, that the starting backlog arrived
 the day before the first count, and that you go on at the same pace after the last.
