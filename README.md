@@ -123,8 +123,10 @@ These rules have limits:
   oldest first yourself. A blank line or a skipped date spends no pace, so write 0 for a day on which
   you worked and nothing arrived.
 - **Whatever looks like a label and a count is a day:** `January 2027`, `Total 9`, `Jan 6<TAB>`,
-  `Mon 40,00`, or `Tue 40Wed 9` from joined files. Put `#` before headings and totals, give every day
-  a whole count with no decimals, and end each file with a line break before you join them.
+  or `Tue 40Wed 9` from joined files. Decimals can become the count in this way: `Mon 40,00` and
+  `5:40,00` are each 0 crabs, and `Mon:1.200,50` and `Mon:1 200,50` are each 50. Put `#` before
+  headings and totals, give every day a whole count with no decimals, and end each file with a line
+  break before you join them.
 - **Bare numbers are days,** so `1 200` is two, and so is a lone `20270104,40`. Write `1200`. Row
   numbers are caught only when every row has exactly two numbers, so leave them out, or write `1: 40`.
 - **`Jan 6,120` is refused,** since it could hold the number `6,120`. Write `Jan 6: 120`, which works
