@@ -163,6 +163,30 @@ test "a line has to be UTF-8" {
   expect migration.add_line([0xff, ' ', '1']) fails Problem.not_utf8
 }
 
+test "a line that breaks several rules is refused for the first" {
+  expect parse("#N/A\r1,200") fails Problem.odd_line_ending
+  expect parse("Q1:40,00\t4,5 1,200") fails Problem.unclear_comma
+  expect parse("Q1:40,00\t4,5") fails Problem.comma_in_cell
+  expect parse("Q1:40,00 # was 12") fails Problem.colon_and_comma
+  expect parse("orders: 8 40 # was 12") fails Problem.late_comment
+  expect parse("1: 2,,3") fails Problem.bad_count
+  expect parse("1,,x") fails Problem.empty_cell
+  expect parse("Jan 5 x") fails Problem.bad_count
+  expect parse("Jan 5 4\u{200b}x") fails Problem.unseen_in_count
+  expect parse("1\nJan 5 9223372036854775807") fails Problem.open_label
+}
+
+test "a run is refused for its first bad count, even if that's only too much for the total" {
+  expect parse("9223372036854775807 1 x") fails Problem.too_many
+  expect parse("9223372036854775807 x 1") fails Problem.bad_count
+  expect parse("9223372036854775808", backlog: 1) fails Problem.too_many
+}
+
+test "decimals that look like a label's count are read as one, as the README warns" {
+  expect days_in("Mon 40,00\n5:40,00") == "Mon 40=0; 5:40=0"
+  expect days_in("Mon:1.200,50\nMon:1 200,50") == "Mon:1.200=50; Mon:1 200=50"
+}
+
 test "any counts read back as they were written" (counts: List<u32>) {
   between = each(" ", ", ", "\n")
   expect parse(counts.map(count => "{count}").join(between)).arrivals

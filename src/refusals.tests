@@ -153,7 +153,7 @@ test "two columns of numbers are refused, and any other mix is charted whole" (l
 
 test "a backlog with no counts is refused" with scenarios {
   with_tool(() => {
-    expect run_command("--pace 6 --backlog 8", input: each("", "# nothing\n"))
+    expect run_command("--pace 6 --backlog 8", input: each("", "# nothing\n", "# nothing yet\n\n"))
       == CommandResult { exit_code: 1, stderr: "crabs: the input has no counts\n" }
   })
 }
@@ -168,5 +168,24 @@ test "a backlog and the counts can't add up to more than the largest Int" with s
     expect run_command("--sample --backlog {Int.max_value() - 159}").exit_code == 0
     expect run_command("--sample --backlog {Int.max_value() - 158}")
       == CommandResult { exit_code: 2, stderr: "crabs: {message}\n" }
+  })
+}
+
+test "a file that's missing isn't made up for by standard input" with scenarios {
+  with_tool(() => {
+    expect run_command("--pace 6 orders.txt", input: "8 40 9\n")
+      == CommandResult { exit_code: 2, stderr: "crabs: \"orders.txt\": no such file or folder\n" }
+  })
+}
+
+test "input that breaks two rules gets the message of the first that's tried" with scenarios {
+  with_tool(() => {
+    check_refused("Sun 7\nMon\t1,200 # was 12\n", 2, "a comma could join one number or divide two")
+    check_refused("1,40\n2,9\nWed 7 # was 12\n", 3, "a # after a number could start a comment")
+
+    message = "--backlog and the counts add up to more than 9,223,372,036,854,775,807"
+    input = "2027-01-04,1\n2027-01-05,2\n2027-01-05,1\n"
+    expect run_command("--pace 6 --backlog 9223372036854775804", input: input)
+      == CommandResult { exit_code: 1, stderr: "crabs: line 3: {message}\n" }
   })
 }

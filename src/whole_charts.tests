@@ -31,6 +31,19 @@ test "skipped dates, repeated times, indented runs and comments are charted" wit
   check_prints("timed.txt", "--pace 100", input)
 }
 
+test "a chart in color has just these codes" with scenarios {
+  check_prints("in_color.txt", "--pace 3 --color on", "Mon 8\nTue 2\nWed 0\nThu 1\n")
+}
+
+test "another seed gives another sample" with scenarios {
+  check_prints("other_sample.txt", "--sample --seed 17 --pace 11")
+}
+
+test "a file may mix each kind of line, with a byte-order mark and CR LF" with scenarios {
+  counts = "\u{feff}# orders\r\nWednesday, January 6th: 9\r\nThu,4\r\nFri\t0\r\n\r\n12 3 0"
+  check_prints("mixed_file.txt", "-p 6 orders.txt", file: ("orders.txt", counts))
+}
+
 // With a promise
 
 test "the README's chart of late crabs is what's printed" with scenarios {
