@@ -1,7 +1,8 @@
+import ./fixtures { Few, parse }
+
 fn chart_of(input: Str, pace: Count, within: Count? = none, backlog: Count = 0) -> List<Text> {
-  var crabs = Migration(backlog), rows = List<Text>()
-  for line in input.lines() { crabs.add_line(line) }
-  draw(crabs, pace, within, row => rows.push(row.text(in_color: false)))
+  var rows = List<Text>()
+  draw(parse(input, backlog), pace, within, row => rows.push(row.text(in_color: false)))
   rows
 }
 
@@ -47,8 +48,6 @@ test "a label can't send an escape to the terminal" {
   within: Count? = if each(false, true) { 1 } else { none }
   expect chart_of("\u{1b}[2J\tMon 9", 1, within).all(row => not row.has(0x1b) and not row.has('\t'))
 }
-
-type Few = Int where 0 <= it <= 12
 
 // This is measured from the roadside, since the gutter's width differs from chart to chart.
 fn wheel_position(row: Str) -> Int {

@@ -1,5 +1,6 @@
 // Runs the real main on many counts, and checks each chart by page.tests or against another run.
 import server/scenarios { run_command }
+import ./fixtures { Backlog, Few, Fortnight }
 import ./main { with_tool }
 import ./page
 
@@ -13,16 +14,23 @@ fn check_chart(counts: [Int], pace: Int, within: Int? = none, backlog: Int = 0) 
   page.check(run.stdout, labels, counts, pace, within, backlog)
 }
 
-// Counts that are close to the pace make jams that come and go.
-type Few = Int where 0 <= it <= 12
-type Fortnight = List<Few> where 1 <= it.size <= 14
+type FewDays = Int where 0 <= it <= 4
 
-test "the printed chart shows what happened" (counts: Fortnight, pace: Few) with scenarios {
-  with_tool(
-    () => for unit in [1, 7, 1_000_003] {
-      check_chart(counts.map(count => count * unit), pace * unit)
+test "the printed chart shows what happened, with and without a promise and a backlog" (
+  counts: Fortnight,
+  pace: Few,
+  within: FewDays,
+  waiting: Backlog,
+) with scenarios {
+  with_tool(() => {
+    for unit in [1, 7, 1_000_003] {
+      scaled = counts.map(count => count * unit)
+      for backlog in [0, waiting * unit] {
+        check_chart(scaled, pace * unit, none, backlog)
+        check_chart(scaled, pace * unit, within, backlog)
+      }
     }
-  )
+  })
 }
 
 test "so does a long one, whose worst day comes late" with scenarios {
@@ -33,17 +41,6 @@ test "so does a long one, whose worst day comes late" with scenarios {
 test "one crab blocks the road, next to the largest counts" with scenarios {
   half = Int.max_value() / 2
   with_tool(() => check_chart([half, half + 1, 0], each(0, half, Int.max_value())))
-}
-
-type FewDays = Int where 0 <= it <= 4
-
-test "the printed chart shows who is late" (counts: Fortnight, pace: Few, within: FewDays)
-    with scenarios {
-  with_tool(
-    () => for unit in [1, 7, 1_000_003] {
-      check_chart(counts.map(count => count * unit), pace * unit, within)
-    }
-  )
 }
 
 // Takes out of a chart all that a promise should add, and the left column's padding.
@@ -82,23 +79,6 @@ test "late crabs are shown next to the largest counts, paces and promises" with 
   most = Int.max_value()
   half = most / 2
   with_tool(() => check_chart([half, half + 1, 0], each(0, half / 2, half, most), each(0, 1, most)))
-}
-
-type Waiting = Int where 1 <= it <= 30
-
-test "the printed chart shows a backlog" (
-  counts: Fortnight,
-  pace: Few,
-  within: FewDays,
-  backlog: Waiting,
-) with scenarios {
-  with_tool(
-    () => for unit in [1, 1_000_003] {
-      scaled = counts.map(count => count * unit)
-      check_chart(scaled, pace * unit, none, backlog * unit)
-      check_chart(scaled, pace * unit, within, backlog * unit)
-    }
-  )
 }
 
 test "the largest backlog is shown next to the largest paces and promises" with scenarios {

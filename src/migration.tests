@@ -1,8 +1,4 @@
-fn parse(text: Str, backlog: Count = 0) -> Migration {
-  var migration = Migration(backlog)
-  for line in text.lines() { migration.add_line(line) }
-  migration
-}
+import ./fixtures { parse }
 
 fn days_in(text: Str) -> Text {
   migration = parse(text)

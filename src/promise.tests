@@ -1,8 +1,6 @@
+import ./fixtures { Backlog, Fortnight }
 import ./queue { Trip }
 
-type Few = Int where 0 <= it <= 12
-type Fortnight = List<Few> where 1 <= it.size <= 14
-type Backlog = Int where 1 <= it <= 30
 type SlowPace = Int where 1 <= it <= 8
 
 fn split_of(trips: [Trip], within: Int) -> Split {

@@ -1,12 +1,10 @@
-type Few = Int where 0 <= it <= 30
+import ./fixtures { Backlog }
+
+// These reach further than Few, so that one day's count or pace can match any backlog.
+type UpToThirty = Int where 0 <= it <= 30
 
 // Follows each crab by itself. The queue holds the day on which each one arrived.
-fn crab_by_crab(
-  arrivals: [Count],
-  pace: Count,
-  within: Count? = none,
-  backlog: Count = 0,
-) -> List<Day> {
+fn crab_by_crab(arrivals: [Count], pace: Count, within: Count?, backlog: Count) -> List<Day> {
   var queue = Deque<Int>(), days = List<Day>()
   for _ in 0..backlog { queue.push_back(-1) }
 
@@ -40,29 +38,10 @@ test "one bad Monday ruins Thursday" {
 
 test "a quiet day's pace isn't saved up" { expect play([0, 6], 5)[1].waiting() == 1 }
 
-test "matches a queue of single crabs" (counts: List<Few>, pace: Few) {
-  arrivals = counts.map(count => Count(count))
-  expect play(arrivals, pace) == crab_by_crab(arrivals, pace)
-}
-
 test "a crab on the road is late from the dusk on which its days run out" {
   expect play([8, 2, 0, 0], 3, within: 0).map(day => day.late) == [5, 4, 1, 0]
   expect play([8, 2, 0, 0], 3, within: 1).map(day => day.late) == [0, 2, 1, 0]
   expect play([8, 2, 0, 0], 0, within: Int.max_value()).all(day => day.late == 0)
-}
-
-test "the late crabs are those of a queue of single crabs" (counts: List<Few>, pace: Few) {
-  arrivals = counts.map(count => Count(count))
-  for within in 0..=arrivals.size {
-    expect play(arrivals, pace, within) == crab_by_crab(arrivals, pace, within)
-  }
-}
-
-test "the smallest pace is the first that works" (counts: List<Few>) {
-  arrivals = counts.map(count => Count(count))
-  var pace = 0
-  while crab_by_crab(arrivals, pace).any(day => day.yellow + day.red > 0) { pace += 1 }
-  expect smallest_pace(arrivals, 0) == pace
 }
 
 test "a backlog is red from the first day, and crosses first" {
@@ -78,24 +57,28 @@ test "a backlog has waited a day by the first dusk" {
   expect play([1, 0, 0], 0, within: 2, backlog: 5).map(day => day.late) == [0, 5, 6]
 }
 
-test "a backlog is the head of a queue of single crabs" (
-  counts: List<Few>,
-  pace: Few,
-  backlog: Few,
+test "the days are those of a queue of single crabs" (
+  counts: List<UpToThirty>,
+  pace: UpToThirty,
+  waiting: Backlog,
 ) {
   arrivals = counts.map(count => Count(count))
-  expect play(arrivals, pace, none, backlog) == crab_by_crab(arrivals, pace, none, backlog)
-  for within in 0..=arrivals.size + 1 {
-    expect play(arrivals, pace, within, backlog) == crab_by_crab(arrivals, pace, within, backlog)
+  for backlog in [Count(0), Count(waiting)] {
+    expect play(arrivals, pace, none, backlog) == crab_by_crab(arrivals, pace, none, backlog)
+    for within in 0..=arrivals.size + 1 {
+      expect play(arrivals, pace, within, backlog) == crab_by_crab(arrivals, pace, within, backlog)
+    }
   }
 }
 
-test "the smallest pace clears a backlog too" (counts: List<Few>, backlog: Few) {
+test "the smallest pace is the first that works" (counts: List<UpToThirty>, waiting: Backlog) {
   arrivals = counts.map(count => Count(count))
-  var pace = 0
-  while crab_by_crab(arrivals, pace, none, backlog).any(day => day.yellow + day.red > 0) {
-    pace += 1
-  }
+  for backlog in [Count(0), Count(waiting)] {
+    var pace = 0
+    while crab_by_crab(arrivals, pace, none, backlog).any(day => day.yellow + day.red > 0) {
+      pace += 1
+    }
 
-  expect smallest_pace(arrivals, backlog) == pace
+    expect smallest_pace(arrivals, backlog) == pace
+  }
 }

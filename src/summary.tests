@@ -1,11 +1,9 @@
-import ./migration { Migration }
+import ./fixtures { Few, parse }
 
 fn summary_of(counts: Str, pace: Count, backlog: Count = 0) -> List<Text> {
-  var migration = Migration(backlog)
-  migration.add_line(counts)
-  days = road.play(migration.arrivals, pace, none, backlog)
-  lines(migration.arrivals, backlog, migration.labels, days, pace)
-    + [advice(migration.arrivals, backlog)]
+  crabs = parse(counts, backlog)
+  days = road.play(crabs.arrivals, pace, none, backlog)
+  lines(crabs.arrivals, backlog, crabs.labels, days, pace) + [advice(crabs.arrivals, backlog)]
 }
 
 test "a jam is traced to the day that began it" {
@@ -74,8 +72,6 @@ test "a backlog that's cleared on the first day is no jam" {
   ]
 }
 
-type Few = Int where 0 <= it <= 12
-
 // How many are on the road at each dusk.
 fn backlogs(counts: [Few], pace: Int) -> List<Int> {
   var result = List<Int>()
@@ -109,10 +105,9 @@ test "the figures agree with a plain count" (counts: List<Few>, pace: Few) {
 }
 
 fn promise_of(counts: Str, pace: Count, within: Count, backlog: Count = 0) -> List<Text> {
-  var migration = Migration(backlog)
-  migration.add_line(counts)
-  days = road.play(migration.arrivals, pace, within, backlog)
-  promise_lines(migration.arrivals, backlog, migration.labels, days, pace, within)
+  crabs = parse(counts, backlog)
+  days = road.play(crabs.arrivals, pace, within, backlog)
+  promise_lines(crabs.arrivals, backlog, crabs.labels, days, pace, within)
 }
 
 test "a promise counts the crabs in the sea, and then those on the road" {

@@ -1,0 +1,17 @@
+// What several files of tests make their inputs from.
+import ./migration { Migration }
+import ./road { Count }
+
+// Counts that are close to the pace make jams that come and go.
+pub type Few = Int where 0 <= it <= 12
+pub type Fortnight = List<Few> where 1 <= it.size <= 14
+
+// This is never 0, since a test that draws one tries each of its inputs with no backlog too.
+pub type Backlog = Int where 1 <= it <= 30
+
+// The days on some lines of input.
+pub fn parse(text: Str, backlog: Count = 0) -> Migration {
+  var crabs = Migration(backlog)
+  for line in text.lines() { crabs.add_line(line) }
+  crabs
+}
