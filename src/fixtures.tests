@@ -1,5 +1,6 @@
 // What several files of tests make their inputs from.
 import ./migration { Migration }
+import ./reader
 import ./road { Count }
 
 // Counts that are close to the pace make jams that come and go.
@@ -12,6 +13,6 @@ pub type Backlog = Int where 1 <= it <= 30
 // The days on some lines of input.
 pub fn parse(text: Str, backlog: Count = 0) -> Migration {
   var crabs = Migration(backlog)
-  for line in text.lines() { crabs.add_line(line) }
+  for line in text.lines() { reader.add_line(edit crabs, line) }
   crabs
 }

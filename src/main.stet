@@ -7,6 +7,8 @@ import io
 import terminal
 import ./chart
 import ./migration { Migration }
+import ./problem { Problem }
+import ./reader { BadLine, NoCounts }
 import ./road
 import ./sample
 import ./summary
@@ -42,37 +44,12 @@ Options is cli.Cli {
   color as "--color"
 }
 
-type BadLine { number: Int, problem: migration.Problem }
-type NoCounts {}
-
-fn read_migration(path: Path?, backlog: Backlog) -> Migration {
-  claim if succeeds { result.backlog == backlog }
-
-  var result = Migration(backlog), number = 0, first_with_counts = 0, has_only_pairs = true
-  io.reader_or_stdin(path).each_line(line => {
-    number += 1
-    days_before = result.arrivals.size
-    if days_before == 0 { first_with_counts = number }
-    result.add_line(line) catch problem { fail BadLine { number, problem } }
-    if result.arrivals.size - days_before is not 0 | 2 { has_only_pairs = false }
-  })
-
-  if result.arrivals.is_empty() { fail NoCounts {} }
-
-  // Several lines that each have two counts could be a spreadsheet's row numbers and counts.
-  if has_only_pairs and result.arrivals.size > 2 {
-    fail BadLine { number: first_with_counts, problem: :two_columns }
-  }
-
-  result
-}
-
 fn load(options: Options) -> Migration {
   if options.sample {
     return sample.generate(options.seed else default_seed, options.backlog)
   }
 
-  read_migration(options.file?.path(), options.backlog)
+  reader.read(options.file?.path(), options.backlog)
 }
 
 fn uses_color(when: When) -> Bool {
@@ -85,12 +62,12 @@ fn uses_color(when: When) -> Bool {
 
 fn main() -> u8 {
   // Nothing is printed until all of the input has been read, and none of it was refused.
-  claim before Console.print(_) { load returned _ and Migration.add_line never failed }
-  claim if Migration.add_line failed _ { result == 1 }
+  claim before Console.print(_) { load returned _ and reader.add_line never failed }
+  claim if reader.add_line failed _ { result == 1 }
 
   // The same goes for input that's refused as a whole.
-  claim before Console.print(_) { read_migration never failed }
-  claim if read_migration failed BadLine(_) { result == 1 }
+  claim before Console.print(_) { reader.read never failed }
+  claim if reader.read failed BadLine(_) { result == 1 }
 
   // What's charted is what was read, with the backlog, the pace and the promise that were asked
   // for.
@@ -119,7 +96,7 @@ fn main() -> u8 {
     return match e {
       BadLine(bad) => io.report(1, "crabs: line {bad.number}: {bad.problem.message}")
       NoCounts(_) => io.report(1, "crabs: the input has no counts")
-      migration.Problem(problem) => io.report(2, "crabs: {problem.message}")  // from the sample
+      Problem(reason) => io.report(2, "crabs: {reason.message}")  // from the sample
       io.Error(reason) => io.report(2, "crabs: {reason}")
     }
   }

@@ -1,14 +1,12 @@
 // Runs the real main on input that it should refuse, and checks the message and the exit code.
 import server/scenarios { CommandResult, run_command }
 import ./main { with_tool }
-import ./migration
+import ./problem { Problem }
 
 test "bad input is refused, and nothing is drawn" with scenarios {
   with_tool(() => {
-    expect run_command("-p 7", input: "Mon 3\n\nTue 1,200\nWed 4\n") == CommandResult {
-      exit_code: 1,
-      stderr: "crabs: line 3: {migration.Problem.unclear_comma.message}\n",
-    }
+    expect run_command("-p 7", input: "Mon 3\n\nTue 1,200\nWed 4\n")
+      == CommandResult { exit_code: 1, stderr: "crabs: line 3: {Problem.unclear_comma.message}\n" }
 
     expect run_command("-p 7", input: "# nothing\n")
       == CommandResult { exit_code: 1, stderr: "crabs: the input has no counts\n" }
@@ -21,7 +19,7 @@ test "a file whose lines end in a bare CR isn't charted as one day" with scenari
   with_tool(() => {
     expect run_command("-p 7", input: "Mon,3\rTue,40\rWed,5\r") == CommandResult {
       exit_code: 1,
-      stderr: "crabs: line 1: {migration.Problem.odd_line_ending.message}\n",
+      stderr: "crabs: line 1: {Problem.odd_line_ending.message}\n",
     }
   })
 }
@@ -34,7 +32,7 @@ test "the first bad line is named, wherever it is and whatever is wrong" with sc
       [0xff, ' ', '1'],
       copy "9223372036854775807".bytes,
     ]
-    problems: [migration.Problem; 4] = [:bad_count, :unclear_comma, :not_utf8, :too_many]
+    problems: [Problem; 4] = [:bad_count, :unclear_comma, :not_utf8, :too_many]
     kind = each(0..4)
     skipped = each(0, 1, 400)
     input =

@@ -1,10 +1,8 @@
 import ./fixtures { parse }
 
 fn days_in(text: Str) -> Text {
-  migration = parse(text)
-  List
-    .filled_by(migration.labels.size, at => "{migration.labels[at]}={migration.arrivals[at]}")
-    .join("; ")
+  crabs = parse(text)
+  List.filled_by(crabs.labels.size, at => "{crabs.labels[at]}={crabs.arrivals[at]}").join("; ")
 }
 
 test "a run of counts may be on one line or several" {
@@ -155,8 +153,8 @@ test "a backlog counts toward that total, and isn't a day" {
 }
 
 test "a line has to be UTF-8" {
-  var migration = Migration()
-  expect migration.add_line([0xff, ' ', '1']) fails Problem.not_utf8
+  var crabs = Migration()
+  expect add_line(edit crabs, [0xff, ' ', '1']) fails Problem.not_utf8
 }
 
 test "a line that breaks several rules is refused for the first" {
@@ -232,8 +230,8 @@ test "any mix of lines reads back, with each label on its own day" (lines: List<
 
 // The counts in a text, or none if it's refused.
 fn counts_in(text: Str) -> List<Count>? {
-  migration = parse(text) catch _ { return none }
-  migration.arrivals
+  crabs = parse(text) catch _ { return none }
+  crabs.arrivals
 }
 
 table Unseen       | text: Str  | looks_like: Str {
@@ -493,21 +491,21 @@ type DateIndex = Int where 0 <= it < 7
 type Entry = dated(DateIndex, DateRow) | named | counted | skipped
 
 test "rows are read for just as long as their dates go forward" (entries: List<Entry>) {
-  var migration = Migration(), latest = -1
+  var crabs = Migration(), latest = -1
   for entry in entries {
     match entry {
       :dated(index, row) => {
         line = "{row.before}{dates[index]}{row.after}"
         if index > latest {
-          migration.add_line(line)
+          add_line(edit crabs, line)
           latest = index
         } else {
-          expect migration.add_line(line) fails Problem.date_not_later
+          expect add_line(edit crabs, line) fails Problem.date_not_later
         }
       }
-      :named => migration.add_line("Mon 5")
-      :counted => migration.add_line("8 40 9")
-      :skipped => migration.add_line("# 2027-01-04,5")
+      :named => add_line(edit crabs, "Mon 5")
+      :counted => add_line(edit crabs, "8 40 9")
+      :skipped => add_line(edit crabs, "# 2027-01-04,5")
     }
   }
 }
