@@ -1,44 +1,44 @@
-// The commas that are refused because they could be part of a number.
-import ./looks { digits, is_digits }
+// A comma between two digits may divide two fields, or be part of one number. These are the three
+// places where it's refused, and each rule is given text as it's seen.
+import ./looks { digits, is_digits, separators }
 
 const cell_dividers = ascii_set("\t;|")
 
-// Whether a word has a part like 1,200 or Mon:1,200. A date, as in 2027-01-04,120, isn't one.
-pub fn has_thousands_comma(word: Str) -> Bool {
-  parts = word.split(',').list()
-  for at in 1..parts.size {
-    before = parts[at - 1]
-    left = before[(before.find_in(digits) else before.size)..]
-    right = parts[at]
-    if left.size <= 3 and right.size == 3 and is_digits(left) and is_digits(right) { return true }
-  }
-
-  false
+// Whether a line has a number like 1,200 or Mon:1,200. A date, as in 2027-01-04,120, isn't one.
+pub fn could_mark_thousands(line: Str) -> Bool {
+  has_comma_between_digits(line, (before, after) => {
+    field = looks.last_field(before)
+    left = field[(field.find_in(digits) else field.size)..]
+    (right, _) = after.cut_in(separators)
+    left.size <= 3 and right.size == 3 and is_digits(left) and is_digits(right)
+  })
 }
 
-// Where something else divides a line's cells, a comma between digits could be a decimal comma.
-pub fn has_comma_in_cell(line: Str) -> Bool {
-  (_, some(cells)) = line.cut_in(cell_dividers) else return false
-  for at in 1..cells.size - 1 {
-    if cells[at] == ',' and cells[at - 1].is_digit() and cells[at + 1].is_digit() { return true }
-  }
-
-  false
+// Where something else divides a line's cells, any comma in a later one could be a decimal comma.
+pub fn could_split_cell(line: Str) -> Bool {
+  line.cut_in(cell_dividers) is (_, some(cells)) and has_comma_between_digits(cells, (_, _) => true)
 }
 
 // Whether a word is like Q1:1,200 or Mon:40,00. One with a time of day, as in 09:30,120, isn't.
-pub fn has_comma_after_colon(word: Str) -> Bool {
-  (_, some(rest)) = word.cut(':') else return false
-  rest.split(':').any(starts_with_comma_number) and not word.split('T').any(starts_with_time)
+pub fn could_split_after_colon(line: Str) -> Bool {
+  line.words().any(word => {
+    has_comma_between_digits(word, (before, _) => before.trim_end_chars(digits).ends_with(":"))
+      and not word.split('T').any(starts_with_time)
+  })
 }
 
-fn starts_with_comma_number(text: Str) -> Bool {
-  text.cut(',') is (left, some(right)) and is_digits(left) and leading_digits(right) > 0
+// Asks `is_suspect` about each such comma, with all the text before it and after it. A line may
+// have a million of them, so it should look no further than the next comma on either side.
+fn has_comma_between_digits(text: Str, is_suspect: fn(Str, Str) -> Bool) -> Bool {
+  for at in 1..text.size - 1 {
+    is_between = text[at] == ',' and text[at - 1].is_digit() and text[at + 1].is_digit()
+    if is_between and is_suspect(text[..at], text[at + 1..]) { return true }
+  }
+
+  false
 }
 
 fn starts_with_time(text: Str) -> Bool {
   (hours, some(rest)) = text.cut(':') else return false
-  is_digits(hours) and hours.size <= 2 and leading_digits(rest) == 2
+  is_digits(hours) and hours.size <= 2 and rest.bytes.skip(0, digits) == 2
 }
-
-fn leading_digits(text: Str) -> Int { text.bytes.skip(0, digits) }

@@ -2,6 +2,7 @@
 import unicode
 
 pub const digits = ascii_set("0123456789")
+pub const separators = ascii_set(" \t,")  // These divide a line into fields.
 pub const label_edges = ascii_set(" \t,:")
 
 pub fn is_unseen(c: Char) -> Bool { c.is_space() or unicode.is_default_ignorable(c) }
@@ -18,6 +19,12 @@ pub fn as_seen(line: Str) -> Text {
   }
 
   result
+}
+
+// What follows the last separator, which is empty if the text ends with one.
+pub fn last_field(text: Str) -> Str {
+  last_separator = text.bytes.find_last_where(byte => separators.has(byte)) else return text
+  text[last_separator + 1..]
 }
 
 pub fn is_digits(text: Str) -> Bool {

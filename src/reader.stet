@@ -2,12 +2,10 @@
 import io
 import unicode
 import ./commas
-import ./looks { as_seen, digits, is_digits, is_unseen, label_edges }
+import ./looks { as_seen, digits, is_digits, is_unseen, label_edges, separators }
 import ./migration { Migration }
 import ./problem { Problem }
 import ./road { Count }
-
-const separators = ascii_set(" \t,")
 
 const sheet_errors: List<Text> = [
   "#N/A", "#DIV/0!", "#VALUE!", "#REF!", "#NAME?", "#NUM!", "#NULL!",
@@ -56,9 +54,9 @@ pub fn add_line(edit crabs: Migration, bytes: [u8]) {
   if sheet_errors.any(error => seen.starts_with(error)) { fail Problem.sheet_error }
   if line.is_empty() or line.starts_with("#") { return }
 
-  if seen.words().any(commas.has_thousands_comma) { fail Problem.unclear_comma }
-  if commas.has_comma_in_cell(seen) { fail Problem.comma_in_cell }
-  if seen.words().any(commas.has_comma_after_colon) { fail Problem.colon_and_comma }
+  if commas.could_mark_thousands(seen) { fail Problem.unclear_comma }
+  if commas.could_split_cell(seen) { fail Problem.comma_in_cell }
+  if commas.could_split_after_colon(seen) { fail Problem.colon_and_comma }
   if has_late_comment(seen) { fail Problem.late_comment }
 
   seen_fields = fields_in(seen)

@@ -1,9 +1,4 @@
-import ./fixtures { parse }
-
-fn days_in(text: Str) -> Text {
-  crabs = parse(text)
-  List.filled_by(crabs.labels.size, at => "{crabs.labels[at]}={crabs.arrivals[at]}").join("; ")
-}
+import ./fixtures { counts_in, days_in, parse }
 
 test "a run of counts may be on one line or several" {
   expect days_in("8 40\t9\n0") == "day 1=8; day 2=40; day 3=9; day 4=0"
@@ -92,66 +87,6 @@ test "a no-break space may be in a label, but doesn't split a count in two" {
   expect parse(each("1\u{a0}200", "Mon 1\u{202f}200")) fails Problem.unseen_in_count
 }
 
-test "a thousands comma is refused, and not read as two numbers" {
-  line = each("1,200", "Mon 1,200", "Mon,1,200", "Mon:1,200", "-1,200", "90,120,100")
-  expect parse(line) fails Problem.unclear_comma
-}
-
-test "a comma is unclear only between one to three digits and three more" {
-  expect parse(each("12,200", "123,200")) fails Problem.unclear_comma
-  expect days_in("1234,200") == "day 1=1234; day 2=200"
-  expect days_in("1,2000") == "day 1=1; day 2=2000"
-  expect days_in("1,20") == "day 1=1; day 2=20"
-}
-
-test "a comma is refused after a tab, ; or | only if it has a digit on each side" {
-  expect parse(
-    each("8\t40,9", "Jan\t5,7", "a;1,2: 7", "a|b 1,2", "Mon\t40\u{200b},00")
-  ) fails Problem.comma_in_cell
-  expect days_in("a;b,7\nQ|1, 4\nJan\t5 ,3\n1,2\t9")
-    == "a;b=7; Q|1=4; Jan\t5=3; day 4=1; day 5=2; day 6=9"
-}
-
-test "a tab that indents a line doesn't divide cells, and a comment has none" {
-  expect days_in("#Notes;1,200\n\t9,7,3\t\n\u{feff}\tQ1,4") == "day 1=9; day 2=7; day 3=3; Q1=4"
-}
-
-test "a comma is refused after a colon only if there are just digits between them" {
-  expect parse(
-    each("a:b:1,2", "a:1,2:b 7", "Jan-5:40,00", "Q1:\u{200b}1,200")
-  ) fails Problem.colon_and_comma
-  expect days_in("orders.csv:2027-01-04,40\na:Q1,4\na:1, 5\na:,6\na:1,b 7")
-    == "orders.csv:2027-01-04=40; a:Q1=4; a:1=5; a=6; a:1,b=7"
-}
-
-test "a time of day is one or two digits and two more, at a word's start or after a T" {
-  line = each(
-    "109:30,12",
-    "9:3,12",
-    "9:300,12",
-    ":30,12",
-    "Q9:30,12",
-    "2027-01-04t09:30,12",
-    "2027-01-04,09:30,12",
-    "09:30 Q1:30,12",
-  )
-  expect parse(line) fails Problem.colon_and_comma
-  expect days_in("99:99,12\nTueT9:30,12\n09:30:1,2") == "99:99=12; TueT9:30=12; 09:30:1=2"
-}
-
-test "the counts may add up to the largest Int, and no more" {
-  expect parse("9223372036854775806 1").total == Int.max_value()
-  expect parse("9223372036854775807 1") fails Problem.too_many
-  expect parse("9223372036854775808") fails Problem.too_many
-}
-
-test "a backlog counts toward that total, and isn't a day" {
-  full = parse("1 2", backlog: Int.max_value() - 3)
-  expect full.total == Int.max_value() and full.arrivals == [1, 2]
-  expect full.labels == ["day 1", "day 2"]
-  expect parse("1 3", backlog: Int.max_value() - 3) fails Problem.too_many_in_all
-}
-
 test "a line has to be UTF-8" {
   var crabs = Migration()
   expect add_line(edit crabs, [0xff, ' ', '1']) fails Problem.not_utf8
@@ -174,11 +109,6 @@ test "a run is refused for its first bad count, even if that's only too much for
   expect parse("9223372036854775807 1 x") fails Problem.too_many
   expect parse("9223372036854775807 x 1") fails Problem.bad_count
   expect parse("9223372036854775808", backlog: 1) fails Problem.too_many
-}
-
-test "decimals that look like a label's count are read as one, as the README warns" {
-  expect days_in("Mon 40,00\n5:40,00") == "Mon 40=0; 5:40=0"
-  expect days_in("Mon:1.200,50\nMon:1 200,50") == "Mon:1.200=50; Mon:1 200=50"
 }
 
 test "any counts read back as they were written" (counts: List<u32>) {
@@ -226,12 +156,6 @@ test "any mix of lines reads back, with each label on its own day" (lines: List<
   }
 
   expect days_in(text) == expected.join("; ")
-}
-
-// The counts in a text, or none if it's refused.
-fn counts_in(text: Str) -> List<Count>? {
-  crabs = parse(text) catch _ { return none }
-  crabs.arrivals
 }
 
 table Unseen       | text: Str  | looks_like: Str {
@@ -370,7 +294,7 @@ fn could_have_decimals(line: Str) -> Bool {
 }
 
 // Whether a time that doesn't start a word is followed by a comma and a digit, as in `Mon,09:00,7`.
-fn could_split_after_colon(line: Str) -> Bool {
+fn has_comma_after_inner_time(line: Str) -> Bool {
   line.words().any(word => {
     not word.starts_with("09:00") and "0123456789".chars.any(digit => word.contains(":00,{digit}"))
   })
@@ -386,7 +310,7 @@ test "a number is left uncounted only in a label that's closed off" (words: Word
       closed = "{label}{colon}{last.text}7"
       if could_have_decimals(closed) {
         expect parse(closed) fails Problem.comma_in_cell
-      } else if could_split_after_colon(closed) {
+      } else if has_comma_after_inner_time(closed) {
         expect parse(closed) fails Problem.colon_and_comma
       } else {
         expect days_in(closed) == "{label}=7"
@@ -395,69 +319,11 @@ test "a number is left uncounted only in a label that's closed off" (words: Word
 
     line = "{label}{last.text}7"
     is_two_columns = (commas == 0 and last.commas == 1) or (tabs == 0 and last.tabs == 1)
-    has_unclear_comma = could_have_decimals(line) or could_split_after_colon(line)
+    has_unclear_comma = could_have_decimals(line) or has_comma_after_inner_time(line)
     if has_unclear_comma or (has_number and not is_two_columns) {
       expect counts_in(line) is none
     } else {
       expect days_in(line) == "{label}=7"
-    }
-  }
-}
-
-// The ways in which an export might put a comma in one number, such as 1,200 or 1.200,50.
-fn numbers_with_commas(whole: u32, decimals: u8) -> List<Text> {
-  grouped = (1000 + Int(whole)).with_commas()
-  [
-    grouped,
-    "{grouped}.{decimals}",
-    "{whole},{decimals}",
-    "{whole},{decimals.zero_pad(2)}",
-    "{grouped.replace(",", ".")},{decimals}",
-    "{grouped.replace(",", " ")},{decimals}",
-  ]
-}
-
-test "no piece of a cell's number is taken for a count" (whole: u32, decimals: u8) {
-  for start in ["Mon", "Q1", "Jan 5", "2027-01-04", "09:00", "7", "Mon, 09:00"] {
-    for mark in "\t;|".chars {
-      for gap in ["{mark}", " {mark} ", "{mark}{mark}", "{mark}orders ", "{mark}$"] {
-        for number in numbers_with_commas(whole, decimals) {
-          for rest in ["", "{mark}", "\t9"] {
-            expect counts_in("{start}{gap}{number}{rest}") is none
-          }
-        }
-      }
-    }
-  }
-}
-
-test "no piece of a number after a colon is taken for a count" (whole: u32, decimals: u8) {
-  // A label of one or two digits isn't among these, since `5:40,00` is a time of day and a count.
-  for label in ["Mon", "Q1", "SAT", "2027", "2027-01-04", "Jan-05", "orders.csv:Mon", "09:30 Q1"] {
-    for gap in [":", ": ", " :", " : ", "::"] {
-      for number in numbers_with_commas(whole, decimals) {
-        // The rule doesn't reach a comma that follows a dot or a space, as in `Mon:1.200,50`.
-        if not is_digits(number.cut(',').0) { continue }
-        expect counts_in("{label}{gap}{number}") is none
-      }
-    }
-  }
-}
-
-type Hour = Int where 0 <= it <= 23
-type Minute = Int where 0 <= it <= 59
-
-test "a time of day and its count are read, with a comma between them" (
-  hour: Hour,
-  minute: Minute,
-  count: u32,
-) {
-  for start in ["", "Mon ", "T", "2027-01-04 ", "2027-01-04T"] {
-    for hours in ["{hour}", hour.zero_pad(2)] {
-      for rest in ["", ":00", ":00Z", ":00+01:00"] {
-        label = "{start}{hours}:{minute.zero_pad(2)}{rest}"
-        expect days_in("{label},{count}") == "{label}={count}"
-      }
     }
   }
 }
@@ -469,67 +335,6 @@ test "a remark after a count is never counted" (count: u16, other: u16) {
       expect counts is none or counts == [Count(count)]
     }
   }
-}
-
-// These are in order, oldest first, and some aren't in the calendar.
-const dates: List<Text> = [
-  "0000-00-00", "2026-12-31", "2027-01-04", "2027-01-05", "2027-02-01", "2027-02-30", "9999-99-99",
-]
-
-table DateRow  | before: Str | after: Str {
-  spaced       | ""          | " 5"
-  csv          | ""          | ",5"
-  pasted       | "\t"        | "\t5\t"
-  colon        | ""          | ": 5"
-  second_cell  | ","         | ",5"
-  joined_file  | "\u{feff}"  | ",5"
-  french_colon | ""          | "\u{a0}: 5"
-  zero_width   | ""          | "\u{200b},5"
-}
-
-type DateIndex = Int where 0 <= it < 7
-type Entry = dated(DateIndex, DateRow) | named | counted | skipped
-
-test "rows are read for just as long as their dates go forward" (entries: List<Entry>) {
-  var crabs = Migration(), latest = -1
-  for entry in entries {
-    match entry {
-      :dated(index, row) => {
-        line = "{row.before}{dates[index]}{row.after}"
-        if index > latest {
-          add_line(edit crabs, line)
-          latest = index
-        } else {
-          expect add_line(edit crabs, line) fails Problem.date_not_later
-        }
-      }
-      :named => add_line(edit crabs, "Mon 5")
-      :counted => add_line(edit crabs, "8 40 9")
-      :skipped => add_line(edit crabs, "# 2027-01-04,5")
-    }
-  }
-}
-
-test "a label that isn't wholly such a date may repeat, and doesn't hold a date back" {
-  label = each(
-    "Mon",
-    "2027-1-04",
-    "2027-01-4",
-    "927-01-04",
-    "20270-01-04",
-    "2027-01-045",
-    "2027-01-04-05",
-    "2027-01-0x",
-    "2027/01/04",
-    "Mon 2027-01-04",
-    "2027-01-04 09:30",
-  )
-  expect days_in("{label}: 1\n{label}: 2\n2026-12-31: 3\n{label}: 4")
-    == "{label}=1; {label}=2; 2026-12-31=3; {label}=4"
-}
-
-test "a date that's skipped is no day" {
-  expect days_in("2026-12-31,8\n2027-01-04,40") == "2026-12-31=8; 2027-01-04=40"
 }
 
 test "no line causes a panic" (line: Text) {
