@@ -13,7 +13,7 @@ pub type Backlog = Int where 1 <= it <= 30
 // The days on some lines of input.
 pub fn parse(text: Str, backlog: Count = 0) -> Migration {
   var crabs = Migration(backlog)
-  for line in text.lines() { reader.add_line(edit crabs, line) }
+  for line in text.lines() { _ = reader.add_line(edit crabs, line) }
   crabs
 }
 

@@ -40,15 +40,15 @@ test "rows are read for just as long as their dates go forward" (entries: List<E
       :dated(index, row) => {
         line = "{row.before}{dates[index]}{row.after}"
         if index > latest {
-          reader.add_line(edit crabs, line)
+          _ = reader.add_line(edit crabs, line)
           latest = index
         } else {
           expect reader.add_line(edit crabs, line) fails Problem.date_not_later
         }
       }
-      :named => reader.add_line(edit crabs, "Mon 5")
-      :counted => reader.add_line(edit crabs, "8 40 9")
-      :skipped => reader.add_line(edit crabs, "# 2027-01-04,5")
+      :named => _ = reader.add_line(edit crabs, "Mon 5")
+      :counted => _ = reader.add_line(edit crabs, "8 40 9")
+      :skipped => _ = reader.add_line(edit crabs, "# 2027-01-04,5")
     }
   }
 }
