@@ -28,7 +28,7 @@ pub fn Migration.add_day(edit self, label: Str, arrived: Count) {
   claim if succeeds { @arrivals == old @arrivals + [arrived] }
 
   if arrived > Int.max_value() - @total {
-    fail if @backlog > 0 { Problem.too_many_in_all } else { Problem.too_many }
+    fail if @backlog > 0 { Problem.backlog_and_counts_overflow } else { Problem.counts_overflow }
   }
 
   // The search stops at the last date, so it passes over each other label only once in all.

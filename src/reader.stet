@@ -165,5 +165,5 @@ fn label_and_count(line: Str) -> (Str, Count) {
 fn parse_count(field: Str) -> Count {
   if field.chars.any(is_unseen) { fail Problem.unseen_in_count }
   if not is_digits(field) { fail Problem.bad_count }
-  Count.of(field.to_int() else fail Problem.too_many) else panic("digits have no sign")
+  Count.of(field.to_int() else fail Problem.counts_overflow) else panic("digits have no sign")
 }

@@ -67,7 +67,7 @@ test "an empty cell after a label isn't a day" {
 }
 
 test "a number that's too large for a float still starts a run" {
-  expect parse("{"9".repeat(400)} 4") fails Problem.too_many
+  expect parse("{"9".repeat(400)} 4") fails Problem.counts_overflow
   expect parse("1e999 4") fails Problem.bad_count
 }
 
@@ -106,9 +106,9 @@ test "a line that breaks several rules is refused for the first" {
 }
 
 test "a run is refused for its first bad count, even if that's only too much for the total" {
-  expect parse("9223372036854775807 1 x") fails Problem.too_many
+  expect parse("9223372036854775807 1 x") fails Problem.counts_overflow
   expect parse("9223372036854775807 x 1") fails Problem.bad_count
-  expect parse("9223372036854775808", backlog: 1) fails Problem.too_many
+  expect parse("9223372036854775808", backlog: 1) fails Problem.counts_overflow
 }
 
 test "any counts read back as they were written" (counts: List<u32>) {

@@ -32,7 +32,7 @@ test "the first bad line is named, wherever it is and whatever is wrong" with sc
       [0xff, ' ', '1'],
       copy "9223372036854775807".bytes,
     ]
-    problems: [Problem; 4] = [:bad_count, :unclear_comma, :not_utf8, :too_many]
+    problems: [Problem; 4] = [:bad_count, :unclear_comma, :not_utf8, :counts_overflow]
     kind = each(0..4)
     skipped = each(0, 1, 400)
     input =
