@@ -9,7 +9,7 @@ import ./chart
 import ./migration { Migration }
 import ./problem { Problem }
 import ./reader { BadLine, NoCounts }
-import ./road
+import ./road { Count }
 import ./sample
 import ./summary
 
@@ -17,9 +17,9 @@ import ./summary
 // "8 40 9", or one day's label and count, as in "Mon 40".
 data Options {
   file: cli.FileOrDash?,  // the counts, or else standard input
-  pace: Pace?,            // how many you can clear in a day
-  within: Days?,          // show the crabs that wait more than N days, and the pace that avoids it
-  backlog: Backlog = 0,   // how many are already on the road before the first count
+  pace: Count?,           // how many you can clear in a day
+  within: Count?,         // show the crabs that wait more than N days, and the pace that avoids it
+  backlog: Count = 0,     // how many are already on the road before the first count
   sample: Bool,           // chart a made-up fortnight, at a pace of 12 unless you give one
   seed: Int?,             // choose another sample
   color: When = :auto,    // auto uses color on a terminal
@@ -31,9 +31,6 @@ data Options {
 const default_seed = 5
 
 type When = auto | on | off
-type Pace = Int where it >= 0, "can't be negative"
-type Days = Int where it >= 0, "can't be negative"
-type Backlog = Int where it >= 0, "can't be negative"
 
 Options is cli.Cli {
   file as "FILE",

@@ -41,6 +41,14 @@ test "a backlog has to be a whole number from 0 up" with scenarios {
   })
 }
 
+test "a negative number is refused in the same words for each option" with scenarios {
+  with_tool(() => {
+    option = each("--pace", "--within", "--backlog")
+    expect run_command("--sample {option} -1").stderr
+      == "crabs: {option}: can't be negative (see --help)\n"
+  })
+}
+
 fn has_color(arguments: Str, has_terminal: Bool) -> Bool {
   run = run_command(arguments, has_terminal: has_terminal)
   expect run.exit_code == 0

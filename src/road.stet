@@ -1,6 +1,7 @@
 // The backlog itself: who crosses each day, and who is left on the road.
 
-pub type Count = Int where it >= 0
+// A number of crabs or of days. The message is for an option that gives one.
+pub type Count = Int where it >= 0, "can't be negative"
 
 // One day, as it stands at dusk.
 pub data Day {
