@@ -126,10 +126,10 @@ fn key(per_crab: Scale, has_promise: Bool) -> Row {
 
 // The exact numbers, to the left of a day's strip.
 fn gutter_notes(label: Str, day: Day) -> [Text; coast.rows_per_day] {
-  [label, "+{day.arrived} -{day.crossed}", backlog_note(day)]
+  [label, "+{day.arrived} -{day.crossed}", queue_note(day)]
 }
 
-fn backlog_note(day: Day) -> Text {
+fn queue_note(day: Day) -> Text {
   if day.is_clear() {
     "clear"
   } else if day.late > 0 {

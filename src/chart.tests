@@ -60,12 +60,12 @@ test "a wider gutter doesn't move the car" {
 
 test "on the page, the car moves exactly when the road is empty" (counts: List<Few>, pace: Few) {
   rows = chart_of(counts.map(count => "{count}").join(" "), pace)
-  var parked_at = wheel_position(chart_of("1", 0)[5]), backlog = 0
+  var parked_at = wheel_position(chart_of("1", 0)[5]), queue = 0
   for at, count in counts {
-    backlog = max(backlog + count - pace, 0)
+    queue = max(queue + count - pace, 0)
     strip = rows[4 + at * 3..7 + at * 3]
     has_crabs = strip.any(row => row.split('|').get(1)?.has('>') == true)
-    expect has_crabs == (backlog > 0)
+    expect has_crabs == (queue > 0)
 
     wheel = wheel_position(strip[1])
     expect (wheel == parked_at) == has_crabs

@@ -16,7 +16,7 @@ const forest = Style { ink: :black, ground: :green }
 const pavement = Style { ink: :black, ground: :white }
 const sea = Style { ink: :cyan, ground: :blue }
 
-// Only waiting crabs are solid blocks, so that the backlog is what stands out. A red one has its
+// Only waiting crabs are solid blocks, so that the queue is what stands out. A red one has its
 // own face, for charts without color, and so has a late one.
 pub table Crab | face: Str | style: Style {
   marching     | ">o<"     | Style { ink: :yellow, ground: :green, is_bold: true }

@@ -48,8 +48,8 @@ fn without_promise(chart: Str) -> List<Text> {
   added = ["Within ", "Still on the road: ", "Longest wait: ", "Smallest daily pace with no "]
   chart.lines().filter(line => not added.any(start => line.starts_with(start))).map(line => {
     var rest = line.replace(">!< late   ", "").replace(">!<", ">o<")
-    if rest.contains(" late ") and rest.cut('/') is (_, some(backlog)) {
-      rest = backlog.replace(" late ", " left ")
+    if rest.contains(" late ") and rest.cut('/') is (_, some(queue)) {
+      rest = queue.replace(" late ", " left ")
     }
 
     // A mark hides the face of a crab on the road. The margin is kept whole.

@@ -1,4 +1,7 @@
-// The backlog itself: who crosses each day, and who is left on the road.
+// Who crosses each day, and who is left on the road.
+//
+// The *queue* is the crabs on the road at any dusk. The *backlog* is only those that were there
+// before the first day.
 
 // A number of crabs or of days. The message is for an option that gives one.
 pub type Count = Int where it >= 0, "can't be negative"

@@ -44,7 +44,7 @@ fn needed_by(day: Day) -> Scale {
 pub fn choose(days: [Day]) -> Scale {
   claim every day in days { fits(day, result) }
 
-  // A huge scale would fit too, but would draw every backlog as one crab.
+  // A huge scale would fit too, but would draw every queue as one crab.
   claim result == 1 or any day in days { is_crowded(day, result - 1) }
 
   days.map(day => needed_by(day)).max() else 1
@@ -58,7 +58,7 @@ test "the fullest part of the worst day sets the scale" {
   expect choose(road.play([10], 10)) == 2            // the sea
 }
 
-test "a large backlog still fills the road" {
+test "a large queue still fills the road" {
   days = road.play([60_000, 60_000, 60_000], 0)
   expect choose(days) == 9000 and drawn(days[2].red, 9000) + drawn(days[2].yellow, 9000) == 21
 }

@@ -73,14 +73,14 @@ test "a backlog that's cleared on the first day is no jam" {
 }
 
 // How many are on the road at each dusk.
-fn backlogs(counts: [Few], pace: Int) -> List<Int> {
+fn queues(counts: [Few], pace: Int) -> List<Int> {
   var result = List<Int>()
   for count in counts { result.push(max((result.last() else 0) + count - pace, 0)) }
   result
 }
 
 test "the figures agree with a plain count" (counts: List<Few>, pace: Few) {
-  left = backlogs(counts, pace)
+  left = queues(counts, pace)
   total = counts.sum()
   on_road = left.last() else 0
   in_sea = (total - on_road).with_commas()
@@ -99,7 +99,7 @@ test "the figures agree with a plain count" (counts: List<Few>, pace: Few) {
   }
 
   var smallest = 0
-  while backlogs(counts, smallest).any(crabs => crabs > 0) { smallest += 1 }
+  while queues(counts, smallest).any(crabs => crabs > 0) { smallest += 1 }
   expected.push("Smallest daily pace that would have kept him moving: {smallest}")
   expect summary_of(counts.map(count => "{count}").join(" "), pace) == expected
 }
