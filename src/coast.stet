@@ -54,7 +54,7 @@ claim every crabs: Count {
 // Draws one row of the strip for the day at position `at`.
 pub fn strip_row(day: Day, at: Int, level: Int, per_crab: Scale) -> Row {
   proved require scale.fits(day, per_crab) and 0 <= level < rows_per_day
-  proved require day.late <= day.yellow + day.red
+  proved require day.late <= day.queue()
 
   // Each of these four colors is used for one group of crabs, and for nothing else.
   claim result.in_ink(:yellow) == width_at(level, drawn(day.arrived, per_crab))

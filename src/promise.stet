@@ -5,7 +5,7 @@
 // queue, and the days after the chart's last never have to be played out.
 //
 // The backlog is the queue at the dusk before the first day, whose position is -1.
-import ./road { Count, Day, arrived_by, crossed_by }
+import ./road { Count, Day, arrived_by, crossed_by, left_after }
 
 // How many of a group of crabs cross on time, and how many late.
 pub data Split { on_time: Count, late: Count }
@@ -152,15 +152,15 @@ pub fn longest_wait(days: [Day], backlog: Count, pace: Count) -> Wait? {
   // A day that brings no crabs can't win, since the day before it left a longer queue.
   for at, day in days {
     invariant every earlier in -1..at {
-      queue_at(days, backlog, earlier) <= pace * (longest?.days else 0)
+      left_after(days[..earlier + 1], backlog) <= pace * (longest?.days else 0)
     }
 
     invariant if longest is some(best) {
       -1 <= best.since < at
         and best.days > 0
-        and queue_at(days, backlog, best.since) > pace * (best.days - 1)
+        and left_after(days[..best.since + 1], backlog) > pace * (best.days - 1)
         and every earlier in -1..best.since {
-          queue_at(days, backlog, earlier) <= pace * (best.days - 1)
+          left_after(days[..earlier + 1], backlog) <= pace * (best.days - 1)
         }
     }
 
@@ -174,11 +174,6 @@ pub fn longest_wait(days: [Day], backlog: Count, pace: Count) -> Wait? {
   longest
 }
 
-// How many are on the road at dusk on the day at position `at`.
-spec fn queue_at(days: [Day], backlog: Count, at: Int) -> Int {
-  if days.get(at) is some(day) { day.yellow + day.red } else { backlog }
-}
-
 proof fn waits_follow_queues(
   days: [Day],
   arrivals: [Count],
@@ -188,7 +183,8 @@ proof fn waits_follow_queues(
 ) {
   require wait >= 0 and road.is_played(days, arrivals, backlog, pace)
   claim every at in -1..days.size {
-    is_across(arrivals, backlog, pace, at, wait) == (queue_at(days, backlog, at) <= pace * wait)
+    is_across(arrivals, backlog, pace, at, wait)
+      == (left_after(days[..at + 1], backlog) <= pace * wait)
   } by {
     queue_drains(arrivals, backlog, pace, at + 1, wait)
   }

@@ -15,7 +15,15 @@ pub data Day {
   late: Count = 0,  // These are the oldest of the yellow and red, and can no longer cross on time.
 }
 
-pub fn Day.waiting(self) -> Count { @yellow + @red }
+// How many are on the road. Claims use this and not `waiting`, so that one slip can't change both
+// the code and what's claimed of it, and because their arithmetic can't overflow.
+pub spec fn Day.queue(self) -> Int { @yellow + @red }
+
+pub fn Day.waiting(self) -> Count {
+  claim result == @queue()
+
+  @yellow + @red
+}
 
 pub fn Day.late_red(self) -> Count { min(@late, @red) }
 
@@ -26,7 +34,7 @@ pub fn Day.is_clear(self) -> Bool { @yellow == 0 and @red == 0 }
 // Whether `day` is what should happen when it begins with `overnight` crabs on the road.
 spec fn is_fair(day: Day, overnight: Int, pace: Int) -> Bool {
   day.crossed == min(pace, overnight + day.arrived)
-    and day.crossed + day.yellow + day.red == overnight + day.arrived
+    and day.crossed + day.queue() == overnight + day.arrived
     // The whole pace goes to yesterday's crabs before any of it goes to today's.
     and day.red == max(overnight - pace, 0)
     and (day.red == 0 or day.yellow == day.arrived)
@@ -45,8 +53,9 @@ fn pass_day(overnight: Count, arrived: Count, pace: Count) -> Day {
   }
 }
 
+// The queue at dusk on the last of `days`, or the backlog if there are none.
 pub spec fn left_after(days: [Day], backlog: Count) -> Int {
-  if days.last() is some(day) { day.yellow + day.red } else { backlog }
+  if days.last() is some(day) { day.queue() } else { backlog }
 }
 
 // How many crabs have arrived by the end of the first `days` days. The backlog came the day before
@@ -70,7 +79,7 @@ pub spec fn is_played(days: [Day], arrivals: [Count], backlog: Count, pace: Coun
     and days.sum(day => day.crossed) == crossed_by(arrivals, backlog, pace, days.size)
     and every at in 0..days.size {
       days[at].arrived == arrivals[at]
-        and days[at].yellow + days[at].red
+        and days[at].queue()
           == arrived_by(arrivals, backlog, at + 1) - crossed_by(arrivals, backlog, pace, at + 1)
     }
 }
@@ -85,23 +94,15 @@ pub fn play(
 ) -> List<Day> {
   proved require backlog + arrivals.sum() <= Int.max_value()
   claim never panics
-  claim result.size == arrivals.size
-  claim every i in 0..result.size {
-    result[i].arrived == arrivals[i] and is_fair(result[i], left_after(result[..i], backlog), pace)
-  }
+  claim is_played(result, arrivals, backlog, pace)
+  claim every i in 0..result.size { is_fair(result[i], left_after(result[..i], backlog), pace) }
 
   // At each dusk, every crab that was waiting or has arrived is either in the sea or on the road.
+  // This overlaps is_played on purpose, to give SPEC.md's rule without relying on crossed_by.
   claim every n in 0..=result.size {
     backlog + arrivals[..n].sum()
       == result[..n].sum(day => day.crossed) + left_after(result[..n], backlog)
   }
-
-  claim every n in 0..=result.size {
-    left_after(result[..n], backlog)
-      == arrived_by(arrivals, backlog, n) - crossed_by(arrivals, backlog, pace, n)
-  }
-
-  claim is_played(result, arrivals, backlog, pace)
 
   // The late crabs are those that arrived `within` or more days ago, and haven't crossed.
   claim every i in 0..result.size {

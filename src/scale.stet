@@ -25,7 +25,7 @@ pub spec fn fits(day: Day, scale: Scale) -> Bool {
 // Whether some part of the strip would be too full, or the road would have no place spare.
 spec fn is_crowded(day: Day, scale: Int) -> Bool {
   day.arrived > forest_room * scale
-    or day.yellow + day.red > (road_room - 1) * scale
+    or day.queue() > (road_room - 1) * scale
     or day.crossed > sea_room * scale
 }
 

@@ -12,7 +12,7 @@ pub fn Sedan.new() -> Sedan { Sedan {} }
 
 pub fn Sedan.after(self, day: Day) -> Sedan {
   // The car moves exactly when the road is empty.
-  claim if day.yellow + day.red == 0 {
+  claim if day.queue() == 0 {
     result.days_moved == @days_moved + 1 and result.days_stuck == 0
   } else {
     result.days_moved == @days_moved and result.days_stuck == @days_stuck + 1
@@ -27,12 +27,12 @@ pub fn Sedan.after(self, day: Day) -> Sedan {
 
 // It has moved on each of `days` that ended with an empty road, and been stuck since the last.
 pub spec fn Sedan.has_seen(self, days: [Day]) -> Bool {
-  @days_moved == days.count(day => day.yellow + day.red == 0) and @days_stuck == latest_jam(days)
+  @days_moved == days.count(day => day.queue() == 0) and @days_stuck == latest_jam(days)
 }
 
 spec fn latest_jam(days: [Day]) -> Int {
   last = days.last() else return 0
-  if last.yellow + last.red == 0 { 0 } else { latest_jam(days[..days.size - 1]) + 1 }
+  if last.queue() == 0 { 0 } else { latest_jam(days[..days.size - 1]) + 1 }
 }
 
 const body = Style { ink: :black, ground: :magenta }
@@ -54,7 +54,7 @@ pub fn Sedan.draw(self, day: Day) -> [Row; 2] {
 
   // Each crab on it is three letters wide. One climbs on for each day of a jam, up to three, and
   // they're red as long as there are red crabs to climb.
-  spec riders = min(min(@days_stuck, 3), day.yellow + day.red)
+  spec riders = min(min(@days_stuck, 3), day.queue())
   claim result[0].in_ink(:red) == 3 * min(riders, day.red)
   claim result[0].in_ink(:yellow) == 3 * max(riders - day.red, 0)
 
@@ -82,7 +82,7 @@ pub fn Sedan.draw(self, day: Day) -> [Row; 2] {
 // are single crabs from among those on the road, and the oldest climb first. They aren't solid
 // blocks here, since those would turn the car's outline into a brick.
 fn Sedan.draw_seat(self, seat: Int, day: Day, edit row: Row) {
-  spec is_taken = seat < @days_stuck and seat < day.yellow + day.red
+  spec is_taken = seat < @days_stuck and seat < day.queue()
   claim row.in_ink(:red) == (old row).in_ink(:red) + if is_taken and seat < day.red { 3 } else { 0 }
   claim row.in_ink(:yellow)
     == (old row).in_ink(:yellow) + if is_taken and seat >= day.red { 3 } else { 0 }

@@ -9,7 +9,7 @@ fn Jam.days(self) -> Int { @last - @first + 1 }
 
 // Whether crabs were on the road at dusk on each day from `first` to `last`.
 spec fn is_blocked(days: [Day], first: Int, last: Int) -> Bool {
-  0 <= first <= last < days.size and every at in first..=last { days[at].yellow + days[at].red > 0 }
+  0 <= first <= last < days.size and every at in first..=last { days[at].queue() > 0 }
 }
 
 // No other jam is longer, and none that's as long is earlier.
@@ -26,7 +26,7 @@ spec fn is_longest(jam: Jam, days: [Day]) -> Bool {
 
 // The earliest jam wins a tie.
 fn longest_jam(days: [Day]) -> Jam? {
-  claim (result is none) == every day in days { day.yellow + day.red == 0 }
+  claim (result is none) == every day in days { day.queue() == 0 }
   claim if result is some(jam) { is_longest(jam, days) }
 
   var longest: Jam? = none, first = 0
@@ -76,7 +76,7 @@ pub fn lines(
     days.sum(day => day.crossed),
     road.left_after(days, backlog),
   )
-  claim result[1] == moves_line(pace, days.count(day => day.yellow + day.red == 0), days.size)
+  claim result[1] == moves_line(pace, days.count(day => day.queue() == 0), days.size)
   claim if longest_jam(days) is some(jam) {
     result[2] == jam_line(
       jam.last - jam.first + 1,
