@@ -18,7 +18,7 @@ const gutter_heading = "+in -out"
 // Passes each row to `print`, from top to bottom. `within` is how many days a crab may wait, if
 // that was promised.
 pub fn draw<E>(crabs: Migration, pace: Count, within: Count?, print: fn(Row) fails E) {
-  spec played = road.play(crabs.arrivals, pace, within, crabs.backlog)
+  spec played = road.play(crabs.arrivals, pace, within)
 
   // Each day's strip is drawn once, in order, and all at one scale.
   claim before coast.strip_row(day, at, level, per_crab) {
@@ -28,7 +28,7 @@ pub fn draw<E>(crabs: Migration, pace: Count, within: Count?, print: fn(Row) fai
       and per_crab == scale.choose(played)
   } except [print]
 
-  claim if succeeds { coast.strip_row.calls.size == 3 * crabs.arrivals.size } except [print]
+  claim if succeeds { coast.strip_row.calls.size == 3 * crabs.arrivals.counts.size } except [print]
 
   // The car beside it, and the driver who speaks, have lived through the days up to that one.
   claim before Sedan.draw(car, day) {
@@ -42,24 +42,22 @@ pub fn draw<E>(crabs: Migration, pace: Count, within: Count?, print: fn(Row) fai
   } except [print]
 
   // The summary is of the same days.
-  claim before summary.lines(arrivals, backlog, labels, days, its_pace) {
+  claim before summary.lines(arrivals, labels, days, its_pace) {
     arrivals == crabs.arrivals
-      and backlog == crabs.backlog
       and days == played
       and its_pace == pace
       and labels == crabs.labels.map(label => shown_label(label))
   } except [print]
 
-  claim before summary.promise_lines(arrivals, backlog, labels, days, its_pace, allowed) {
+  claim before summary.promise_lines(arrivals, labels, days, its_pace, allowed) {
     arrivals == crabs.arrivals
-      and backlog == crabs.backlog
       and days == played
       and its_pace == pace
       and within == allowed
       and labels == crabs.labels.map(label => shown_label(label))
   } except [print]
 
-  days = road.play(crabs.arrivals, pace, within, crabs.backlog)
+  days = road.play(crabs.arrivals, pace, within)
   per_crab = scale.choose(days)
   labels = crabs.labels.map(label => shown_label(label))
   width = gutter_width(labels, days)
@@ -92,17 +90,15 @@ pub fn draw<E>(crabs: Migration, pace: Count, within: Count?, print: fn(Row) fai
   }
 
   print(Row())
-  for line in summary.lines(crabs.arrivals, crabs.backlog, labels, days, pace) {
-    print(Row.of(line))
-  }
+  for line in summary.lines(crabs.arrivals, labels, days, pace) { print(Row.of(line)) }
 
   if within is some(allowed) {
-    for line in summary.promise_lines(crabs.arrivals, crabs.backlog, labels, days, pace, allowed) {
+    for line in summary.promise_lines(crabs.arrivals, labels, days, pace, allowed) {
       print(Row.of(line))
     }
   }
 
-  print(Row.of(summary.advice(crabs.arrivals, crabs.backlog)))
+  print(Row.of(summary.advice(crabs.arrivals)))
 }
 
 fn shown_label(label: Str) -> Text {

@@ -23,7 +23,7 @@ test "red crabs sit between the yellow ones and the sea" {
 }
 
 test "each part of each strip shows its crabs, to scale" (counts: List<u32>, pace: u32) {
-  days = road.play(counts.map(count => road.Count(count)), pace)
+  days = road.play(road.Arrivals(counts.map(count => road.Count(count))), pace)
   per_crab = scale.choose(days)
   for day in days {
     rows = strip(day, per_crab)

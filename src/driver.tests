@@ -1,6 +1,6 @@
 fn overheard(arrivals: [Count], pace: Count) -> List<Text> {
   var driver = Driver(), car = Sedan(), heard = List<Text>()
-  for day in road.play(arrivals, pace) {
+  for day in road.play(road.Arrivals(arrivals), pace) {
     before = car
     car = before.after(day)
     heard.push(driver.remark(before, car))

@@ -20,11 +20,13 @@ pub fn parse(text: Str, backlog: Count = 0) -> Migration {
 // Each day's label and count, as in "Mon=40; day 2=9".
 pub fn days_in(text: Str) -> Text {
   crabs = parse(text)
-  List.filled_by(crabs.labels.size, at => "{crabs.labels[at]}={crabs.arrivals[at]}").join("; ")
+  List
+    .filled_by(crabs.labels.size, at => "{crabs.labels[at]}={crabs.arrivals.counts[at]}")
+    .join("; ")
 }
 
 // The counts in a text, or none if it's refused.
 pub fn counts_in(text: Str) -> List<Count>? {
   crabs = parse(text) catch _ { return none }
-  crabs.arrivals
+  crabs.arrivals.counts
 }

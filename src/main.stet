@@ -72,11 +72,9 @@ fn main() -> u8 {
     any cli.read<Options>(_, _, _, _, _) returned asked {
       its_pace == (asked.pace else sample.pace)
         and its_promise == asked.within
-        and charted.backlog == asked.backlog
+        and charted.arrivals.backlog == asked.backlog
         and any load(_) returned loaded {
-          charted.backlog == loaded.backlog
-            and charted.arrivals == loaded.arrivals
-            and charted.labels == loaded.labels
+          charted.arrivals == loaded.arrivals and charted.labels == loaded.labels
         }
     }
   }
@@ -85,7 +83,7 @@ fn main() -> u8 {
   claim after load(_) returned loaded {
     result == 0
       and last Console.print(line) returned _
-      and line == summary.pace_line(road.smallest_pace(loaded.arrivals, loaded.backlog))
+      and line == summary.pace_line(road.smallest_pace(loaded.arrivals))
   }
 
   options = cli.read<Options>("crabs") catch e { return cli.report(e) }

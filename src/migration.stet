@@ -1,18 +1,11 @@
 // The days that are charted, whether they were read or made up.
 import ./looks { as_date }
 import ./problem { Problem }
-import ./road { Count }
+import ./road { Arrivals, Count }
 
 // Each day's label and arrivals, in order.
-pub type Migration {
-  pub readonly backlog: Count,  // These were on the road before the first day.
-  pub readonly labels: List<Text> = [],
-  pub readonly arrivals: List<Count> = [],
-  pub readonly total: Count,
-}
-  claim @labels.size == @arrivals.size
-  // The total fits in an Int, so any queue on the road does too.
-  claim @total == @backlog + @arrivals.sum()
+pub type Migration { pub readonly arrivals: Arrivals, pub readonly labels: List<Text> = [] }
+  claim @labels.size == @arrivals.counts.size
   // No date comes after a later one, or comes twice.
   claim every at in 0..@labels.size, above in 0..at {
     if as_date(@labels[at]) is some(date) and as_date(@labels[above]) is some(earlier) {
@@ -20,15 +13,21 @@ pub type Migration {
     }
   }
 
-pub fn Migration.new(backlog: Count = 0) -> Migration { Migration { backlog, total: backlog } }
+pub fn Migration.new(backlog: Count = 0) -> Migration {
+  Migration { arrivals: Arrivals([], backlog) }
+}
 
 // Adds the next day. One that has no label is named by its number.
 pub fn Migration.add_day(edit self, label: Str, arrived: Count) {
-  claim fails == (old @total + arrived > Int.max_value() or goes_back(old @labels, label))
-  claim if succeeds { @arrivals == old @arrivals + [arrived] }
+  claim fails == (old @arrivals.total + arrived > Int.max_value() or goes_back(old @labels, label))
+  claim if succeeds { @arrivals.counts == old @arrivals.counts + [arrived] }
 
-  if arrived > Int.max_value() - @total {
-    fail if @backlog > 0 { Problem.backlog_and_counts_overflow } else { Problem.counts_overflow }
+  if not @arrivals.has_room_for(arrived) {
+    fail if @arrivals.backlog > 0 {
+      Problem.backlog_and_counts_overflow
+    } else {
+      Problem.counts_overflow
+    }
   }
 
   // The search stops at the last date, so it passes over each other label only once in all.
@@ -38,7 +37,6 @@ pub fn Migration.add_day(edit self, label: Str, arrived: Count) {
 
   @labels.push(if label.is_empty() { "day {@labels.size + 1}" } else { label })
   @arrivals.push(arrived)
-  @total += arrived
 }
 
 fn last_date(labels: [Text]) -> Text? {

@@ -2,14 +2,14 @@ import ./fixtures { days_in, parse }
 import ./reader
 
 test "the counts may add up to the largest Int, and no more" {
-  expect parse("9223372036854775806 1").total == Int.max_value()
+  expect parse("9223372036854775806 1").arrivals.total == Int.max_value()
   expect parse("9223372036854775807 1") fails Problem.counts_overflow
   expect parse("9223372036854775808") fails Problem.counts_overflow
 }
 
 test "a backlog counts toward that total, and isn't a day" {
   full = parse("1 2", backlog: Int.max_value() - 3)
-  expect full.total == Int.max_value() and full.arrivals == [1, 2]
+  expect full.arrivals.total == Int.max_value() and full.arrivals.counts == [1, 2]
   expect full.labels == ["day 1", "day 2"]
   expect parse("1 3", backlog: Int.max_value() - 3) fails Problem.backlog_and_counts_overflow
 }

@@ -22,7 +22,7 @@ pub data NoCounts {}
 
 // Reads standard input if there's no path.
 pub fn read(path: Path?, backlog: Count) -> Migration {
-  claim if succeeds { result.backlog == backlog }
+  claim if succeeds { result.arrivals.backlog == backlog }
 
   var crabs = Migration(backlog), columns = Columns.no_counts, number = 0
   io.reader_or_stdin(path).each_line(line => {
@@ -54,7 +54,7 @@ fn Columns.after(self, line: Int, counts: Int) -> Columns {
 // Adds the days on one line of input, and returns how many it has.
 pub fn add_line(edit crabs: Migration, bytes: [u8]) -> Int {
   // A line never changes the counts that came before it.
-  claim (old crabs.arrivals).is_prefix_of(crabs.arrivals)
+  claim (old crabs.arrivals.counts).is_prefix_of(crabs.arrivals.counts)
 
   // A day that doesn't fit is never just left out.
   claim if Migration.add_day failed _ { fails }

@@ -113,7 +113,7 @@ test "a run is refused for its first bad count, even if that's only too much for
 
 test "any counts read back as they were written" (counts: List<u32>) {
   between = each(" ", ", ", "\n")
-  expect parse(counts.map(count => "{count}").join(between)).arrivals
+  expect parse(counts.map(count => "{count}").join(between)).arrivals.counts
     == counts.map(count => Count(count))
 }
 

@@ -4,11 +4,11 @@ import ./fixtures { Backlog }
 type UpToThirty = Int where 0 <= it <= 30
 
 // Follows each crab by itself. The queue holds the day on which each one arrived.
-fn crab_by_crab(arrivals: [Count], pace: Count, within: Count?, backlog: Count) -> List<Day> {
+fn crab_by_crab(arrivals: Arrivals, pace: Count, within: Count? = none) -> List<Day> {
   var queue = Deque<Int>(), days = List<Day>()
-  for _ in 0..backlog { queue.push_back(-1) }
+  for _ in 0..arrivals.backlog { queue.push_back(-1) }
 
-  for today, arrived in arrivals {
+  for today, arrived in arrivals.counts {
     for _ in 0..arrived { queue.push_back(today) }
 
     var crossed = 0
@@ -27,7 +27,7 @@ fn crab_by_crab(arrivals: [Count], pace: Count, within: Count?, backlog: Count) 
 }
 
 test "one bad Monday ruins Thursday" {
-  expect play([20, 4, 4, 4, 1], 7) == [
+  expect play(Arrivals([20, 4, 4, 4, 1]), 7) == [
     Day { arrived: 20, crossed: 7, yellow: 13, red: 0 },
     Day { arrived: 4, crossed: 7, yellow: 4, red: 6 },
     Day { arrived: 4, crossed: 7, yellow: 4, red: 3 },
@@ -36,25 +36,25 @@ test "one bad Monday ruins Thursday" {
   ]
 }
 
-test "a quiet day's pace isn't saved up" { expect play([0, 6], 5)[1].waiting() == 1 }
+test "a quiet day's pace isn't saved up" { expect play(Arrivals([0, 6]), 5)[1].waiting() == 1 }
 
 test "a crab on the road is late from the dusk on which its days run out" {
-  expect play([8, 2, 0, 0], 3, within: 0).map(day => day.late) == [5, 4, 1, 0]
-  expect play([8, 2, 0, 0], 3, within: 1).map(day => day.late) == [0, 2, 1, 0]
-  expect play([8, 2, 0, 0], 0, within: Int.max_value()).all(day => day.late == 0)
+  expect play(Arrivals([8, 2, 0, 0]), 3, within: 0).map(day => day.late) == [5, 4, 1, 0]
+  expect play(Arrivals([8, 2, 0, 0]), 3, within: 1).map(day => day.late) == [0, 2, 1, 0]
+  expect play(Arrivals([8, 2, 0, 0]), 0, within: Int.max_value()).all(day => day.late == 0)
 }
 
 test "a backlog is red from the first day, and crosses first" {
-  expect play([3, 4], 6, backlog: 8) == [
+  expect play(Arrivals([3, 4], backlog: 8), 6) == [
     Day { arrived: 3, crossed: 6, yellow: 3, red: 2 },
     Day { arrived: 4, crossed: 6, yellow: 3, red: 0 },
   ]
 }
 
 test "a backlog has waited a day by the first dusk" {
-  expect play([1, 0, 0], 0, within: 0, backlog: 5).map(day => day.late) == [6, 6, 6]
-  expect play([1, 0, 0], 0, within: 1, backlog: 5).map(day => day.late) == [5, 6, 6]
-  expect play([1, 0, 0], 0, within: 2, backlog: 5).map(day => day.late) == [0, 5, 6]
+  expect play(Arrivals([1, 0, 0], backlog: 5), 0, within: 0).map(day => day.late) == [6, 6, 6]
+  expect play(Arrivals([1, 0, 0], backlog: 5), 0, within: 1).map(day => day.late) == [5, 6, 6]
+  expect play(Arrivals([1, 0, 0], backlog: 5), 0, within: 2).map(day => day.late) == [0, 5, 6]
 }
 
 test "the days are those of a queue of single crabs" (
@@ -62,23 +62,21 @@ test "the days are those of a queue of single crabs" (
   pace: UpToThirty,
   waiting: Backlog,
 ) {
-  arrivals = counts.map(count => Count(count))
   for backlog in [Count(0), Count(waiting)] {
-    expect play(arrivals, pace, none, backlog) == crab_by_crab(arrivals, pace, none, backlog)
-    for within in 0..=arrivals.size + 1 {
-      expect play(arrivals, pace, within, backlog) == crab_by_crab(arrivals, pace, within, backlog)
+    arrivals = Arrivals(counts.map(count => Count(count)), backlog)
+    expect play(arrivals, pace) == crab_by_crab(arrivals, pace)
+    for within in 0..=counts.size + 1 {
+      expect play(arrivals, pace, within) == crab_by_crab(arrivals, pace, within)
     }
   }
 }
 
 test "the smallest pace is the first that works" (counts: List<UpToThirty>, waiting: Backlog) {
-  arrivals = counts.map(count => Count(count))
   for backlog in [Count(0), Count(waiting)] {
+    arrivals = Arrivals(counts.map(count => Count(count)), backlog)
     var pace = 0
-    while crab_by_crab(arrivals, pace, none, backlog).any(day => day.yellow + day.red > 0) {
-      pace += 1
-    }
+    while crab_by_crab(arrivals, pace).any(day => day.yellow + day.red > 0) { pace += 1 }
 
-    expect smallest_pace(arrivals, backlog) == pace
+    expect smallest_pace(arrivals) == pace
   }
 }

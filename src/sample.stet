@@ -13,7 +13,7 @@ const bad_monday = 1
 // Most days are quiet, but rain brings the crabs out on the first Monday. The same seed always
 // gives the same days. It fails only if the backlog leaves no room for them in the total.
 pub fn generate(seed: Int, backlog: Count = 0) -> Migration {
-  claim if succeeds { result.backlog == backlog }
+  claim if succeeds { result.arrivals.backlog == backlog }
 
   var rng = random.new(seed), result = Migration(backlog)
   for at in 0..length {

@@ -50,15 +50,17 @@ pub fn choose(days: [Day]) -> Scale {
   days.map(day => needed_by(day)).max() else 1
 }
 
-test "small counts are drawn one for one" { expect choose(road.play([15, 15, 15], 9)) == 1 }
+test "small counts are drawn one for one" {
+  expect choose(road.play(road.Arrivals([15, 15, 15]), 9)) == 1
+}
 
 test "the fullest part of the worst day sets the scale" {
-  expect choose(road.play([3, 31, 3], 9)) == 3       // the forest
-  expect choose(road.play([9, 9, 9, 9, 9], 0)) == 3  // the road
-  expect choose(road.play([10], 10)) == 2            // the sea
+  expect choose(road.play(road.Arrivals([3, 31, 3]), 9)) == 3       // the forest
+  expect choose(road.play(road.Arrivals([9, 9, 9, 9, 9]), 0)) == 3  // the road
+  expect choose(road.play(road.Arrivals([10]), 10)) == 2            // the sea
 }
 
 test "a large queue still fills the road" {
-  days = road.play([60_000, 60_000, 60_000], 0)
+  days = road.play(road.Arrivals([60_000, 60_000, 60_000]), 0)
   expect choose(days) == 9000 and drawn(days[2].red, 9000) + drawn(days[2].yellow, 9000) == 21
 }

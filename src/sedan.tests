@@ -4,7 +4,7 @@ import ./screen
 // The car's two rows on each day.
 fn drive(arrivals: [Count], pace: Count, in_color: Bool = false) -> List<[Text; 2]> {
   var car = Sedan(), pictures = List<[Text; 2]>()
-  for day in road.play(arrivals, pace) {
+  for day in road.play(road.Arrivals(arrivals), pace) {
     car = car.after(day)
     [top, bottom] = car.draw(day)
     pictures.push([top.text(in_color), bottom.text(in_color)])

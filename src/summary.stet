@@ -1,6 +1,6 @@
 // The lines at the bottom of the chart.
 import ./promise { Split }
-import ./road { Count, Day }
+import ./road { Arrivals, Count, Day }
 
 // A run of days on which the road was never empty, by their positions.
 data Jam { first: Int, last: Int }
@@ -60,21 +60,15 @@ fn who_came(backlog: Count, arrived: Count) -> Text {
   "{counted(backlog, "crab")} {verb} waiting and {arrived.with_commas()} arrived"
 }
 
-// `days` is the backlog and the arrivals as they played out at `pace`.
-pub fn lines(
-  arrivals: [Count],
-  backlog: Count,
-  labels: [Text],
-  days: [Day],
-  pace: Count,
-) -> List<Text> {
+// `days` is the arrivals as they played out at `pace`.
+pub fn lines(arrivals: Arrivals, labels: [Text], days: [Day], pace: Count) -> List<Text> {
   // Each line is given letter for letter, so these hold for what's read on the page.
   claim result.size == if longest_jam(days) is none { 2 } else { 3 }
   claim result[0] == totals_line(
-    backlog,
-    arrivals.sum(),
+    arrivals.backlog,
+    arrivals.counts.sum(),
     days.sum(day => day.crossed),
-    road.left_after(days, backlog),
+    road.left_after(days, arrivals.backlog),
   )
   claim result[1] == moves_line(pace, days.count(day => day.queue() == 0), days.size)
   claim if longest_jam(days) is some(jam) {
@@ -82,15 +76,15 @@ pub fn lines(
       jam.last - jam.first + 1,
       jam.last == days.size - 1,
       labels[jam.first],
-      if jam.first == 0 { backlog } else { 0 },
+      if jam.first == 0 { arrivals.backlog } else { 0 },
       days[jam.first].arrived,
     )
   }
 
   in_sea = days.sum(day => day.crossed).with_commas()
-  on_road = (days.last()?.waiting() else backlog).with_commas()
+  on_road = (days.last()?.waiting() else arrivals.backlog).with_commas()
   var result: List<Text> = [
-    "{who_came(backlog, arrivals.sum())}: {in_sea} in the sea, {on_road} on the road.",
+    "{who_came(arrivals.backlog, arrivals.counts.sum())}: {in_sea} in the sea, {on_road} on the road.",
   ]
 
   moving = days.count(day => day.is_clear()).with_commas()
@@ -100,7 +94,7 @@ pub fn lines(
 
   if longest_jam(days) is some(jam) {
     start = labels[jam.first]
-    cause = who_came(if jam.first == 0 { backlog } else { 0 }, days[jam.first].arrived)
+    cause = who_came(if jam.first == 0 { arrivals.backlog } else { 0 }, days[jam.first].arrived)
     length = counted(jam.days(), "day")
     so_far = if jam.last == days.size - 1 { " so far" } else { "" }
     result.push("Longest jam: {length}{so_far}, from {start}, when {cause}.")
@@ -111,45 +105,43 @@ pub fn lines(
 
 // The lines about a promise that each crab crosses within so many days.
 pub fn promise_lines(
-  arrivals: [Count],
-  backlog: Count,
+  arrivals: Arrivals,
   labels: [Text],
   days: [Day],
   pace: Count,
   within: Count,
 ) -> List<Text> {
-  proved require road.is_played(days, arrivals, backlog, pace)
-    and backlog + arrivals.sum() <= Int.max_value()
+  proved require road.is_played(arrivals, days, pace)
 
   // These are given letter for letter too.
-  spec left = road.left_after(days, backlog)
-  spec has_wait = pace > 0 and promise.longest_wait(days, backlog, pace) is not none
+  spec left = road.left_after(days, arrivals.backlog)
+  spec has_wait = pace > 0 and promise.longest_wait(arrivals, days, pace) is not none
   claim result.size == 2 + (if left > 0 { 1 } else { 0 }) + (if has_wait { 1 } else { 0 })
-  claim result[0] == sea_line(promise.tally(days, backlog, pace, within).in_sea, within)
+  claim result[0] == sea_line(promise.tally(arrivals, days, pace, within).in_sea, within)
   claim if left > 0 {
-    result[1] == road_line(promise.tally(days, backlog, pace, within).on_road, left, pace)
+    result[1] == road_line(promise.tally(arrivals, days, pace, within).on_road, left, pace)
   }
 
-  claim if pace > 0 and promise.longest_wait(days, backlog, pace) is some(wait) {
+  claim if pace > 0 and promise.longest_wait(arrivals, days, pace) is some(wait) {
     result[result.size - 2] == wait_line(
       wait.days,
       if wait.since == -1 { "before " + labels[0] } else { labels[wait.since] },
     )
   }
 
-  claim result[result.size - 1] == kept_line(promise.smallest_pace(arrivals, backlog, within))
+  claim result[result.size - 1] == kept_line(promise.smallest_pace(arrivals, within))
 
-  tally = promise.tally(days, backlog, pace, within)
+  tally = promise.tally(arrivals, days, pace, within)
   var result: List<Text> = [sea_report(tally.in_sea, within)]
-  on_road = days.last()?.waiting() else backlog
+  on_road = days.last()?.waiting() else arrivals.backlog
   if on_road > 0 { result.push(road_report(tally.on_road, on_road, pace)) }
 
-  if pace > 0 and promise.longest_wait(days, backlog, pace) is some(wait) {
+  if pace > 0 and promise.longest_wait(arrivals, days, pace) is some(wait) {
     arrival = if wait.since < 0 { "before {labels[0]}" } else { labels[wait.since] }
     result.push("Longest wait: {counted(wait.days, "day")}, for crabs from {arrival}.")
   }
 
-  smallest = promise.smallest_pace(arrivals, backlog, within)?.with_commas()
+  smallest = promise.smallest_pace(arrivals, within)?.with_commas()
     else "none, since the backlog is already late."
   result.push("Smallest daily pace with no crab late: {smallest}")
   result
@@ -180,10 +172,10 @@ fn road_report(crabs: Split, left: Count, pace: Count) -> Text {
 }
 
 // The chart's last line.
-pub fn advice(arrivals: [Count], backlog: Count) -> Text {
-  claim result == pace_line(road.smallest_pace(arrivals, backlog))
+pub fn advice(arrivals: Arrivals) -> Text {
+  claim result == pace_line(road.smallest_pace(arrivals))
 
-  smallest = road.smallest_pace(arrivals, backlog).with_commas()
+  smallest = road.smallest_pace(arrivals).with_commas()
   "Smallest daily pace that would have kept him moving: {smallest}"
 }
 

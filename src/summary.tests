@@ -2,8 +2,8 @@ import ./fixtures { Few, parse }
 
 fn summary_of(counts: Str, pace: Count, backlog: Count = 0) -> List<Text> {
   crabs = parse(counts, backlog)
-  days = road.play(crabs.arrivals, pace, none, backlog)
-  lines(crabs.arrivals, backlog, crabs.labels, days, pace) + [advice(crabs.arrivals, backlog)]
+  days = road.play(crabs.arrivals, pace)
+  lines(crabs.arrivals, crabs.labels, days, pace) + [advice(crabs.arrivals)]
 }
 
 test "a jam is traced to the day that began it" {
@@ -33,7 +33,7 @@ test "a road that's always empty has no jam" {
 }
 
 test "the earlier of two equal jams is named" {
-  expect longest_jam(road.play([0, 6, 0, 7, 0], 5)) == Jam { first: 1, last: 1 }
+  expect longest_jam(road.play(Arrivals([0, 6, 0, 7, 0]), 5)) == Jam { first: 1, last: 1 }
 }
 
 test "the busiest day and the longest jam may come late" {
@@ -106,8 +106,8 @@ test "the figures agree with a plain count" (counts: List<Few>, pace: Few) {
 
 fn promise_of(counts: Str, pace: Count, within: Count, backlog: Count = 0) -> List<Text> {
   crabs = parse(counts, backlog)
-  days = road.play(crabs.arrivals, pace, within, backlog)
-  promise_lines(crabs.arrivals, backlog, crabs.labels, days, pace, within)
+  days = road.play(crabs.arrivals, pace, within)
+  promise_lines(crabs.arrivals, crabs.labels, days, pace, within)
 }
 
 test "a promise counts the crabs in the sea, and then those on the road" {
