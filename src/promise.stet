@@ -4,7 +4,8 @@
 // and the whole pace is spent each day until it crosses. So its wait follows from its place in the
 // queue, and the days after the chart's last never have to be played out.
 //
-// The backlog is the queue at the dusk before the first day, whose position is -1.
+// The backlog is the queue at the dusk before the first day. In the claims here, that day's
+// position is -1.
 import ./road { Arrivals, Count, Day, arrived_by, crossed_by, left_after }
 
 // How many of a group of crabs cross on time, and how many late.
@@ -116,8 +117,18 @@ pub fn days_to_clear(queue: Count, pace: Count) -> Count {
   queue.ceil_div(pace)
 }
 
-// How many days some crabs wait, and the position of the day on which they arrived.
-pub data Wait { days: Count, since: Int }
+// When some crabs arrived: before the first day, or on the day at a position.
+pub type Since = backlog | day(at: Count)
+
+spec fn Since.position(self) -> Int {
+  match self {
+    :backlog => -1
+    :day(at) => at
+  }
+}
+
+// How many days some crabs wait.
+pub data Wait { days: Count, since: Since }
 
 // The earliest day wins a tie, so the backlog does. It's none if no crab waits overnight.
 pub fn longest_wait(arrivals: Arrivals, days: [Day], pace: Count) -> Wait? {
@@ -127,16 +138,17 @@ pub fn longest_wait(arrivals: Arrivals, days: [Day], pace: Count) -> Wait? {
 
   // No crab waits longer, some crab of that day waits that long, and none of an earlier day does.
   claim if result is some(wait) {
+    since = wait.since.position()
     is_kept(arrivals, pace, wait.days)
-      and -1 <= wait.since < days.size
-      and (if wait.since == -1 { arrivals.backlog } else { arrivals.counts[wait.since] }) > 0
-      and not is_across(arrivals, pace, wait.since, wait.days - 1)
-      and every at in -1..wait.since { is_across(arrivals, pace, at, wait.days - 1) }
+      and since < days.size
+      and (if wait.since is :day(at) { arrivals.counts[at] } else { arrivals.backlog }) > 0
+      and not is_across(arrivals, pace, since, wait.days - 1)
+      and every earlier in -1..since { is_across(arrivals, pace, earlier, wait.days - 1) }
   }
 
   var longest: Wait? = none
   if arrivals.backlog > 0 {
-    longest = Wait { days: days_to_clear(arrivals.backlog, pace), since: -1 }
+    longest = Wait { days: days_to_clear(arrivals.backlog, pace), since: :backlog }
   }
 
   // A day that brings no crabs can't win, since the day before it left a longer queue.
@@ -146,16 +158,17 @@ pub fn longest_wait(arrivals: Arrivals, days: [Day], pace: Count) -> Wait? {
     }
 
     invariant if longest is some(best) {
-      -1 <= best.since < at
+      since = best.since.position()
+      since < at
         and best.days > 0
-        and left_after(days[..best.since + 1], arrivals.backlog) > pace * (best.days - 1)
-        and every earlier in -1..best.since {
+        and left_after(days[..since + 1], arrivals.backlog) > pace * (best.days - 1)
+        and every earlier in -1..since {
           left_after(days[..earlier + 1], arrivals.backlog) <= pace * (best.days - 1)
         }
     }
 
     wait = days_to_clear(day.waiting(), pace)
-    if wait > (longest?.days else 0) { longest = Wait { days: wait, since: at } }
+    if wait > (longest?.days else 0) { longest = Wait { days: wait, since: :day(at) } }
   }
 
   spec most = longest?.days else 0

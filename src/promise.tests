@@ -55,7 +55,8 @@ test "the longest wait is that of a queue of single crabs" (
   trips = queue.trips(counts.map(count => Int(count)), backlog, pace)
   longest = trips.map(trip => trip.wait()).max() else 0
   if longest > 0 and trips.first_where(trip => trip.wait() == longest) is some(earliest) {
-    expect found == Wait { days: longest, since: earliest.arrived }
+    since: Since = if earliest.arrived == -1 { :backlog } else { :day(earliest.arrived) }
+    expect found == Wait { days: longest, since }
   } else {
     expect found is none
   }
@@ -95,5 +96,6 @@ test "the largest backlog has one day less to cross than the first count would" 
   expect smallest_pace(Arrivals([0], backlog: most), most) == 1
 
   arrivals = Arrivals([1], backlog: most - 1)
-  expect longest_wait(arrivals, road.play(arrivals, 1), 1) == Wait { days: most - 1, since: -1 }
+  expect longest_wait(arrivals, road.play(arrivals, 1), 1)
+    == Wait { days: most - 1, since: :backlog }
 }

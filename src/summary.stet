@@ -125,7 +125,7 @@ pub fn promise_lines(
   claim if pace > 0 and promise.longest_wait(arrivals, days, pace) is some(wait) {
     result[result.size - 2] == wait_line(
       wait.days,
-      if wait.since == -1 { "before " + labels[0] } else { labels[wait.since] },
+      if wait.since is :day(at) { labels[at] } else { "before " + labels[0] },
     )
   }
 
@@ -137,7 +137,11 @@ pub fn promise_lines(
   if on_road > 0 { result.push(road_report(tally.on_road, on_road, pace)) }
 
   if pace > 0 and promise.longest_wait(arrivals, days, pace) is some(wait) {
-    arrival = if wait.since < 0 { "before {labels[0]}" } else { labels[wait.since] }
+    arrival = match wait.since {
+      :backlog => "before {labels[0]}"
+      :day(at) => labels[at]
+    }
+
     result.push("Longest wait: {counted(wait.days, "day")}, for crabs from {arrival}.")
   }
 
