@@ -8,6 +8,7 @@ import ./paint { Row, Style }
 import ./road { Count, Day }
 import ./scale { Scale }
 import ./sedan { Sedan }
+import ./sentence
 import ./summary
 
 // A longer label is cut short, so that it can't push every day's coast off the screen.
@@ -98,7 +99,7 @@ pub fn draw<E>(crabs: Migration, pace: Count, within: Count?, print: fn(Row) fai
     }
   }
 
-  print(Row.of(summary.advice(crabs.arrivals)))
+  print(Row.of(summary.last_line(crabs.arrivals)))
 }
 
 fn shown_label(label: Str) -> Text {
@@ -116,7 +117,7 @@ fn key(per_crab: Scale, has_promise: Bool) -> Row {
     row.add(" late   ")
   }
 
-  row.add("Each is {if per_crab > 1 { "up to " } else { "" }}{summary.counted(per_crab, "crab")}.")
+  row.add("Each is {if per_crab > 1 { "up to " } else { "" }}{sentence.counted(per_crab, "crab")}.")
   row
 }
 

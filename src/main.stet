@@ -11,7 +11,7 @@ import ./problem { Problem }
 import ./reader { BadLine, NoCounts }
 import ./road { Count }
 import ./sample
-import ./summary
+import ./sentence
 
 // Charts a backlog as land crabs blocking a coast road. Each line of input has daily counts, as in
 // "8 40 9", or one day's label and count, as in "Mon 40".
@@ -83,7 +83,7 @@ fn main() -> u8 {
   claim after load(_) returned loaded {
     result == 0
       and last Console.print(line) returned _
-      and line == summary.pace_line(road.smallest_pace(loaded.arrivals))
+      and line == sentence.pace_for_sedan_wording(road.smallest_pace(loaded.arrivals))
   }
 
   options = cli.read<Options>("crabs") catch e { return cli.report(e) }

@@ -1,6 +1,8 @@
-// The lines at the bottom of the chart.
-import ./promise { Split }
+// The lines at the bottom of the chart: which there are, and their figures. Their words are in
+// sentence.stet.
+import ./promise
 import ./road { Arrivals, Count, Day }
+import ./sentence
 
 // A run of days on which the road was never empty, by their positions.
 data Jam { first: Int, last: Int }
@@ -49,30 +51,19 @@ fn longest_jam(days: [Day]) -> Jam? {
   longest
 }
 
-pub fn counted(count: Int, noun: Str) -> Text {
-  "{count.with_commas()} {noun}{if count == 1 { "" } else { "s" }}"
-}
-
-fn who_came(backlog: Count, arrived: Count) -> Text {
-  if backlog == 0 { return "{counted(arrived, "crab")} arrived" }
-
-  verb = if backlog == 1 { "was" } else { "were" }
-  "{counted(backlog, "crab")} {verb} waiting and {arrived.with_commas()} arrived"
-}
-
 // `days` is the arrivals as they played out at `pace`.
 pub fn lines(arrivals: Arrivals, labels: [Text], days: [Day], pace: Count) -> List<Text> {
   // Each line is given letter for letter, so these hold for what's read on the page.
   claim result.size == if longest_jam(days) is none { 2 } else { 3 }
-  claim result[0] == totals_line(
+  claim result[0] == sentence.totals_wording(
     arrivals.backlog,
     arrivals.counts.sum(),
     days.sum(day => day.crossed),
     road.left_after(days, arrivals.backlog),
   )
-  claim result[1] == moves_line(pace, days.count(day => day.queue() == 0), days.size)
+  claim result[1] == sentence.moves_wording(pace, days.count(day => day.queue() == 0), days.size)
   claim if longest_jam(days) is some(jam) {
-    result[2] == jam_line(
+    result[2] == sentence.longest_jam_wording(
       jam.last - jam.first + 1,
       jam.last == days.size - 1,
       labels[jam.first],
@@ -81,23 +72,17 @@ pub fn lines(arrivals: Arrivals, labels: [Text], days: [Day], pace: Count) -> Li
     )
   }
 
-  in_sea = days.sum(day => day.crossed).with_commas()
-  on_road = (days.last()?.waiting() else arrivals.backlog).with_commas()
+  in_sea = days.sum(day => day.crossed)
   var result: List<Text> = [
-    "{who_came(arrivals.backlog, arrivals.counts.sum())}: {in_sea} in the sea, {on_road} on the road.",
+    sentence.totals(arrivals.backlog, arrivals.counts.sum(), in_sea, left_at_end(arrivals, days)),
+    sentence.moves(pace, days.count(day => day.is_clear()), days.size),
   ]
 
-  moving = days.count(day => day.is_clear()).with_commas()
-  result.push(
-    "At {pace.with_commas()} a day, the sedan moved on {moving} of {counted(days.size, "day")}."
-  )
-
   if longest_jam(days) is some(jam) {
-    start = labels[jam.first]
-    cause = who_came(if jam.first == 0 { arrivals.backlog } else { 0 }, days[jam.first].arrived)
-    length = counted(jam.days(), "day")
-    so_far = if jam.last == days.size - 1 { " so far" } else { "" }
-    result.push("Longest jam: {length}{so_far}, from {start}, when {cause}.")
+    is_ongoing = jam.last == days.size - 1
+    backlog = if jam.first == 0 { arrivals.backlog } else { 0 }
+    arrived = days[jam.first].arrived
+    result.push(sentence.longest_jam(jam.days(), is_ongoing, labels[jam.first], backlog, arrived))
   }
 
   result
@@ -117,24 +102,32 @@ pub fn promise_lines(
   spec left = road.left_after(days, arrivals.backlog)
   spec has_wait = pace > 0 and promise.longest_wait(arrivals, days, pace) is not none
   claim result.size == 2 + (if left > 0 { 1 } else { 0 }) + (if has_wait { 1 } else { 0 })
-  claim result[0] == sea_line(promise.tally(arrivals, days, pace, within).in_sea, within)
+  claim result[0]
+    == sentence.crossed_wording(promise.tally(arrivals, days, pace, within).in_sea, within)
   claim if left > 0 {
-    result[1] == road_line(promise.tally(arrivals, days, pace, within).on_road, left, pace)
+    result[1] == sentence.still_on_road_wording(
+      promise.tally(arrivals, days, pace, within).on_road,
+      left,
+      pace,
+    )
   }
 
   claim if pace > 0 and promise.longest_wait(arrivals, days, pace) is some(wait) {
-    result[result.size - 2] == wait_line(
+    result[result.size - 2] == sentence.longest_wait_wording(
       wait.days,
       if wait.since is :day(at) { labels[at] } else { "before " + labels[0] },
     )
   }
 
-  claim result[result.size - 1] == kept_line(promise.smallest_pace(arrivals, within))
+  claim result[result.size - 1]
+    == sentence.pace_for_promise_wording(promise.smallest_pace(arrivals, within))
 
   tally = promise.tally(arrivals, days, pace, within)
-  var result: List<Text> = [sea_report(tally.in_sea, within)]
-  on_road = days.last()?.waiting() else arrivals.backlog
-  if on_road > 0 { result.push(road_report(tally.on_road, on_road, pace)) }
+  var result: List<Text> = [sentence.crossed(tally.in_sea, within)]
+  on_road = left_at_end(arrivals, days)
+  if on_road > 0 {
+    result.push(sentence.still_on_road(tally.on_road, on_road, pace))
+  }
 
   if pace > 0 and promise.longest_wait(arrivals, days, pace) is some(wait) {
     arrival = match wait.since {
@@ -142,137 +135,19 @@ pub fn promise_lines(
       :day(at) => labels[at]
     }
 
-    result.push("Longest wait: {counted(wait.days, "day")}, for crabs from {arrival}.")
+    result.push(sentence.longest_wait(wait.days, arrival))
   }
 
-  smallest = promise.smallest_pace(arrivals, within)?.with_commas()
-    else "none, since the backlog is already late."
-  result.push("Smallest daily pace with no crab late: {smallest}")
+  result.push(sentence.pace_for_promise(promise.smallest_pace(arrivals, within)))
   result
 }
 
-fn sea_report(crabs: Split, within: Count) -> Text {
-  claim result == sea_line(crabs, within)
+pub fn last_line(arrivals: Arrivals) -> Text {
+  claim result == sentence.pace_for_sedan_wording(road.smallest_pace(arrivals))
 
-  // There's no percentage of no crabs.
-  percent = crabs.on_time.mul_div(100, crabs.on_time + crabs.late, :floor)
-  share = if percent is some(figure) { " ({figure}%)" } else { "" }
-  on_time = crabs.on_time.with_commas()
-  late = crabs.late.with_commas()
-  "Within {counted(within, "day")}: {on_time} crossed on time{share} and {late} crossed late."
+  sentence.pace_for_sedan(road.smallest_pace(arrivals))
 }
 
-fn road_report(crabs: Split, left: Count, pace: Count) -> Text {
-  claim result == road_line(crabs, left, pace)
-
-  if pace == 0 {
-    return "Still on the road: {left.with_commas()} will never cross."
-  }
-
-  on_time = crabs.on_time.with_commas()
-  late = crabs.late.with_commas()
-  length = counted(promise.days_to_clear(left, pace), "day")
-  "Still on the road: {on_time} will cross on time and {late} late, the last in {length}."
-}
-
-// The chart's last line.
-pub fn advice(arrivals: Arrivals) -> Text {
-  claim result == pace_line(road.smallest_pace(arrivals))
-
-  smallest = road.smallest_pace(arrivals).with_commas()
-  "Smallest daily pace that would have kept him moving: {smallest}"
-}
-
-// The wording, for the claims above.
-
-spec fn amount(count: Int, noun: [u8]) -> [u8] {
-  decimal_with_commas(count) + " " + noun + if count == 1 { "" } else { "s" }
-}
-
-spec fn crabs_phrase(backlog: Int, arrived: Int) -> [u8] {
-  if backlog == 0 { return amount(arrived, "crab") + " arrived" }
-
-  amount(backlog, "crab")
-    + (if backlog == 1 { " was" } else { " were" })
-    + " waiting and "
-    + decimal_with_commas(arrived)
-    + " arrived"
-}
-
-spec fn totals_line(backlog: Int, arrived: Int, in_sea: Int, on_road: Int) -> [u8] {
-  crabs_phrase(backlog, arrived)
-    + ": "
-    + decimal_with_commas(in_sea)
-    + " in the sea, "
-    + decimal_with_commas(on_road)
-    + " on the road."
-}
-
-spec fn moves_line(pace: Int, moves: Int, days: Int) -> [u8] {
-  "At "
-    + decimal_with_commas(pace)
-    + " a day, the sedan moved on "
-    + decimal_with_commas(moves)
-    + " of "
-    + amount(days, "day")
-    + "."
-}
-
-spec fn jam_line(days: Int, is_ongoing: Bool, label: [u8], backlog: Int, arrived: Int) -> [u8] {
-  "Longest jam: "
-    + amount(days, "day")
-    + (if is_ongoing { " so far" } else { "" })
-    + ", from "
-    + label
-    + ", when "
-    + crabs_phrase(backlog, arrived)
-    + "."
-}
-
-spec fn sea_line(crabs: Split, within: Int) -> [u8] {
-  all = crabs.on_time + crabs.late
-  "Within "
-    + amount(within, "day")
-    + ": "
-    + decimal_with_commas(crabs.on_time)
-    + " crossed on time"
-    + (if all == 0 { "" } else { " (" + decimal(100 * crabs.on_time / all) + "%)" })
-    + " and "
-    + decimal_with_commas(crabs.late)
-    + " crossed late."
-}
-
-spec fn road_line(crabs: Split, left: Int, pace: Count) -> [u8] {
-  if pace == 0 {
-    return "Still on the road: " + decimal_with_commas(left) + " will never cross."
-  }
-
-  "Still on the road: "
-    + decimal_with_commas(crabs.on_time)
-    + " will cross on time and "
-    + decimal_with_commas(crabs.late)
-    + " late, the last in "
-    + amount((left + pace - 1) / pace, "day")
-    + "."
-}
-
-spec fn wait_line(days: Int, label: [u8]) -> [u8] {
-  "Longest wait: " + amount(days, "day") + ", for crabs from " + label + "."
-}
-
-spec fn kept_line(pace: Count?) -> [u8] {
-  "Smallest daily pace with no crab late: "
-    + if pace is some(figure) {
-      decimal_with_commas(figure)
-    } else {
-      "none, since the backlog is already late."
-    }
-}
-
-pub spec fn pace_line(pace: Int) -> [u8] {
-  opaque
-
-  claim result.last() is some(end) and not end.is_space()
-
-  "Smallest daily pace that would have kept him moving: " + decimal_with_commas(pace)
+fn left_at_end(arrivals: Arrivals, days: [Day]) -> Count {
+  days.last()?.waiting() else arrivals.backlog
 }

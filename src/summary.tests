@@ -1,9 +1,10 @@
 import ./fixtures { Few, parse }
+import ./sentence { counted }
 
 fn summary_of(counts: Str, pace: Count, backlog: Count = 0) -> List<Text> {
   crabs = parse(counts, backlog)
   days = road.play(crabs.arrivals, pace)
-  lines(crabs.arrivals, crabs.labels, days, pace) + [advice(crabs.arrivals)]
+  lines(crabs.arrivals, crabs.labels, days, pace) + [last_line(crabs.arrivals)]
 }
 
 test "a jam is traced to the day that began it" {
