@@ -7,10 +7,12 @@ const cell_dividers = ascii_set("\t;|")
 // Whether a line has a number like 1,200 or Mon:1,200. A date, as in 2027-01-04,120, isn't one.
 pub fn could_mark_thousands(line: Str) -> Bool {
   has_comma_between_digits(line, (before, after) => {
+    (right, _) = after.cut_in(separators)
+    if right.size != 3 or not is_digits(right) { return false }
+
     field = looks.last_field(before)
     left = field[(field.find_in(digits) else field.size)..]
-    (right, _) = after.cut_in(separators)
-    left.size <= 3 and right.size == 3 and is_digits(left) and is_digits(right)
+    left.size <= 3 and is_digits(left)
   })
 }
 
@@ -21,7 +23,7 @@ pub fn could_split_cell(line: Str) -> Bool {
 
 // Whether a word is like Q1:1,200 or Mon:40,00. One with a time of day, as in 09:30,120, isn't.
 pub fn could_split_after_colon(line: Str) -> Bool {
-  line.words().any(word => {
+  line.has(':') and line.words().any(word => {
     has_comma_between_digits(word, (before, _) => before.trim_end_chars(digits).ends_with(":"))
       and not word.split('T').any(starts_with_time)
   })
@@ -30,9 +32,12 @@ pub fn could_split_after_colon(line: Str) -> Bool {
 // Asks `is_suspect` about each such comma, with all the text before it and after it. A line may
 // have a million of them, so it should look no further than the next comma on either side.
 fn has_comma_between_digits(text: Str, is_suspect: fn(Str, Str) -> Bool) -> Bool {
-  for at in 1..text.size - 1 {
-    is_between = text[at] == ',' and text[at - 1].is_digit() and text[at + 1].is_digit()
-    if is_between and is_suspect(text[..at], text[at + 1..]) { return true }
+  var at = text.bytes.find_or_end(',')
+  while at < text.size - 1 {
+    (before, after) = (text[..at], text[at + 1..])
+    is_between = at > 0 and before[at - 1].is_digit() and after[0].is_digit()
+    if is_between and is_suspect(before, after) { return true }
+    at += 1 + after.bytes.find_or_end(',')
   }
 
   false
