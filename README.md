@@ -1,18 +1,18 @@
 # Crabs on the Road
 
-Why did one bad Monday ruin Thursday? Give this tool your daily counts and how many you can clear in
-a day, and it charts the backlog as land crabs blocking a Cuban coast road. They march out of the
-green forest, and those that you clear reach the blue sea. The rest sit on the white road, yellow at
-first and red after a night. An old sedan waits for them.
+Why did one bad Monday ruin Thursday? This terminal program shows how unfinished work piles up. Give
+it your daily counts, such as orders or emails, and say how many you can clear in a day. It charts
+that work as land crabs blocking a Cuban coast road, and tells you the smallest daily pace that would
+have kept the road clear.
 
-Build it with `stet build -o crabs`, and then try:
+## Making a chart
+Build the program, write a line for each day in a file, and name that file along with your pace:
 
-    ./crabs --sample                       # a made-up fortnight
-    ./crabs --sample --seed 17 --pace 11   # a worse one
-    echo 8 40 9 7 6 3 | ./crabs --pace 12
-    printf 'Mon 15\nTue 4\nWed 5\nThu 4\nFri 1\n' | ./crabs --pace 6
+    stet build -o crabs
+    printf 'Mon 15\nTue 4\nWed 5\nThu 4\nFri 1\n' > orders.txt
+    ./crabs --pace 6 orders.txt
 
-Without its colors, the last of those prints:
+Without its colors, the chart looks like this:
 
 ```
 CRABS ON THE ROAD
@@ -40,6 +40,29 @@ At 6 a day, the sedan moved on 1 of 5 days.
 Longest jam: 4 days, from Mon, when 15 crabs arrived.
 Smallest daily pace that would have kept him moving: 15
 ```
+
+Each day is a strip of coast. Its crabs march out of the green forest, and those that you clear reach
+the blue sea. The rest sit on the white road, yellow at first and red after a night. The numbers on
+the left say how many arrived, how many crossed and how many were left. The old sedan on the right
+moves only when the road is empty.
+
+If you have no counts to hand, the program can make up a fortnight, and a seed chooses another one:
+
+    ./crabs --sample
+    ./crabs --sample --seed 17 --pace 11
+
+## Giving your counts
+The ordinary way to write a day is a label and a count on a line of its own, such as `Mon 40` or
+`2027-01-04,40`. A count is a whole number from 0 up, and the oldest day comes first. If the label
+has a number in it, end it with a colon, as in `Jan 5: 7`. Blank lines are skipped, and so are
+comments, which start with `#`.
+
+If you don't need labels, a line can be a run of counts, with one for each day. If you name no file,
+the program reads standard input:
+
+    echo 8 40 9 7 6 3 | ./crabs --pace 12
+
+If your counts come from a spreadsheet or an export, see [the input's rules](#the-inputs-rules).
 
 ## Starting with a backlog
 If crabs are already on the road before your first count, add `--backlog N`. They're taken to have
@@ -93,11 +116,12 @@ to catch up, as if nothing else needed them. So with a long N it can fall below 
 you couldn't keep to it for good. A backlog has already waited a day, so with one and `--within 0`
 there's no such pace, and the line says `none`.
 
-## Input and output
-The counts come from standard input, or from a file that you name. A line has either a run of counts
-(`8 40 9`) or one day's label and count (`Mon 40` or `2027-01-04,40`). Blank lines and comments,
-which start with `#`, are skipped.
+## Color and exit codes
+Color is on for a terminal, unless `NO_COLOR` is set, and `--color on` or `--color off` overrides
+that. The program exits with 1 for bad counts, with 2 for a wrong option or a file that it can't
+read, and with 101 if the chart can't be written.
 
+## The input's rules
 Input that could mean other counts than you gave is refused, with the line's number and no chart:
 - **A label with a number in it has to be closed off from its count,** by a colon, or by the line's
   only comma or only tab. So write `Jan 5: 7`. `Jan 5 7`, `Mon 3 Tue 40` and `2027-01-04,40,12` are
@@ -132,13 +156,9 @@ These rules have limits:
 - **`Jan 6,120` is refused,** since it could hold the number `6,120`. Write `Jan 6: 120`, which works
   for any count.
 
-Color is on for a terminal, unless `NO_COLOR` is set, and `--color on` or `--color off` overrides
-that. It exits with 1 for bad counts, with 2 for a wrong option or a file that it can't read, and
-with 101 if the chart can't be written.
-
 ## What's proved
-These hold whatever the counts, the starting backlog, the pace and the promise.
-`stet prove --list-claims` has their exact words.
+The statements below hold whatever the counts, the starting backlog, the pace and the promise.
+`stet prove` checks them, and `stet prove --list-claims` has their exact words.
 
 Most of the proofs end at a figure, a row of the picture or a sentence of the summary. Each of those
 is proved to come from the counts that were read and the options that you gave. Putting them together
@@ -198,20 +218,23 @@ the day before the first count, and that you go on at the same pace after the la
 - If a line of input is refused, no part of the chart is printed, and the exit code is 1.
 
 ## What's only tested
-- Reading the options and the input: which lines are refused, the line number in the message, and
-  the counts and labels that the others give. Also cutting and cleaning labels, and the sample.
-- The layout: the key, the labels and numbers on the left, where things are in a strip, the car's
-  roof, the other colors, the color codes, and the width of 80 columns.
-- That a red crab is drawn `>#<` and a yellow one `>o<`, which is what tells them apart without color.
-- That `--within` leaves the rest of the page alone, and which of a color's blocks are marked.
-- That `--backlog 0` prints the same page as no `--backlog`, and that a backlog too large for the
-  sample exits with 2.
-- How many days each of the driver's moods lasts, and that he uses all of a mood's remarks
+`stet test --scripts` runs the tests. They check these things, which no proof covers:
+- The options and the input are read as described above. That covers which lines are refused, the
+  message and its line number, and the counts and labels that the other lines give.
+- Labels are cut and cleaned, and the sample has its bad Monday.
+- The page is laid out as it should be. That covers the key, the labels and numbers on the left,
+  where things are in a strip, the car's roof, the other colors, the color codes, and the width of
+  80 columns.
+- A red crab is drawn `>#<` and a yellow one `>o<`, which is what tells them apart without color.
+- `--within` leaves the rest of the page alone, and marks the blocks nearest the sea.
+- `--backlog 0` prints the same page as no `--backlog`, and a backlog that's too large for the sample
+  exits with 2.
+- Each of the driver's moods lasts as many days as it should, and he uses all of a mood's remarks
   before he repeats one.
 
 The tests read whole charts back from the real `main`, colors and all, and check them against a
 count of their own. They also compare the days, and the promise's figures, with a queue that follows
-each crab by itself.
+each crab by itself, and whole charts with those in src/charts/, letter for letter.
 
 ## What's checked as it runs
 Working out each day's crossings, the late counts, the longest wait and the pace with no crab late is
